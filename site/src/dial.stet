@@ -1,0 +1,80 @@
+// How far the crank turns, and what a dial shows afterward. Clockwise turns are positive.
+import ./fraction { Fraction }
+
+// The crank has a ratchet, which lets it stop at each twelfth of a turn.
+pub const notches_per_turn = 12
+pub const most_turns = 100
+
+pub type Notches = Int where 1 <= it <= most_turns * notches_per_turn
+
+// How many marks there are round a dial's face.
+pub type Marks = Int where 1 <= it <= 60
+
+// Where a shaft ends up, in turns from zero, if it makes `ratio` turns for each of the crank's.
+pub fn position(ratio: Fraction, notches: Notches) -> Fraction {
+  claim result.top * ratio.bottom * 12 == ratio.top * notches * result.bottom
+
+  ratio.times(Fraction(notches, notches_per_turn))
+}
+
+// How many marks a needle has passed, to the nearest one. A tie goes to the clockwise side.
+// This is the only place where a shaft's position is rounded.
+pub fn marks_passed(turns: Fraction, marks: Marks) -> Int {
+  spec error = 2 * (result * turns.bottom - turns.top * marks)
+  claim -turns.bottom < error <= turns.bottom
+
+  (2 * turns.top * marks + turns.bottom).floor_div(2 * turns.bottom)
+}
+
+// The mark that a dial shows when its shaft has stopped at this position.
+pub fn mark_at(turns: Fraction, marks: Marks) -> Int {
+  claim 0 <= result < marks
+  claim (marks_passed(turns, marks) - result) % marks == 0
+
+  marks_passed(turns, marks).floor_mod(marks)
+}
+
+// A dial gives away nothing about full turns, in either direction.
+pub proof fn full_turns_are_uncounted(a: Fraction, b: Fraction, full_turns: Int, marks: Marks) {
+  require b.bottom == a.bottom and b.top == a.top + full_turns * a.bottom
+  claim mark_at(a, marks) == mark_at(b, marks)
+
+  nearest_is_unique(b, marks, marks_passed(a, marks) + full_turns * marks)
+  prove marks_passed(b, marks) == marks_passed(a, marks) + full_turns * marks
+  laps_drop_out(marks_passed(a, marks), full_turns, marks)
+}
+
+// A dial can't tell 12/18 of a turn from 20/30.
+pub proof fn equal_positions_read_alike(a: Fraction, b: Fraction, marks: Marks) {
+  require a.equals(b)
+  claim mark_at(a, marks) == mark_at(b, marks)
+
+  passed = marks_passed(a, marks)
+  error_a = 2 * (passed * a.bottom - a.top * marks)
+  error_b = 2 * (passed * b.bottom - b.top * marks)
+  prove error_a * b.bottom == error_b * a.bottom
+  prove -a.bottom * b.bottom < error_a * b.bottom <= a.bottom * b.bottom
+  prove -b.bottom < error_b <= b.bottom
+  nearest_is_unique(b, marks, passed)
+}
+
+proof fn nearest_is_unique(turns: Fraction, marks: Marks, passed: Int) {
+  require -turns.bottom < 2 * (passed * turns.bottom - turns.top * marks) <= turns.bottom
+  claim passed == marks_passed(turns, marks)
+
+  prove -turns.bottom < (passed - marks_passed(turns, marks)) * turns.bottom < turns.bottom
+}
+
+proof fn laps_drop_out(passed: Int, laps: Int, marks: Marks) {
+  claim (passed + laps * marks).floor_mod(marks) == passed.floor_mod(marks)
+
+  prove (passed + laps * marks).floor_mod(marks) == passed.floor_mod(marks) by { cases marks }
+}
+
+// Writes an amount of cranking in turns, as in "1/4", "3" or "2 5/12".
+pub fn turns_text(notches: Int) -> Text {
+  whole = notches / notches_per_turn
+  part = Fraction(notches % notches_per_turn, notches_per_turn)
+  if part.top == 0 { return "{whole}" }
+  if whole == 0 { part.to_text() } else { "{whole} {part.to_text()}" }
+}
