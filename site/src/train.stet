@@ -1,0 +1,118 @@
+// A train of wheels on pegs, and the ratios that it gives.
+//
+// Each lane has a driver, which turns a follower either directly or through an idler. The pegs
+// slide until the wheels meet, so any sizes will mesh. Chains link the lanes to the shafts, one to
+// one.
+import ./fraction { Fraction }
+import ./level { Dial, Lane, Level, Setting }
+
+// No two wheels in a tray are the same size, so a wheel is known by its number of teeth.
+pub type Teeth = Int where 12 <= it <= 40
+
+// A larger idler would make its lane too long for the case.
+pub const largest_idler = 18
+
+pub type Role = driver | idler | follower
+pub data Peg { lane: Lane, role: Role }
+
+pub fn Peg.takes(self, wheel: Teeth) -> Bool { @role != :idler or wheel <= largest_idler }
+
+pub fn Peg.is_in(self, level: Level) -> Bool {
+  level.has_lane(@lane) and (@role != :idler or level.idlers > 0)
+}
+
+pub type Train { pub readonly wheels: Map<Peg, Teeth> }
+  // No wheel is on two pegs, or on a peg that it's too large for.
+  claim every peg, wheel in @wheels {
+    every other_peg, other_wheel in @wheels { peg == other_peg or wheel != other_wheel }
+  }
+  claim every peg, wheel in @wheels { peg.takes(wheel) }
+
+pub fn Train.new() -> Train {
+  claim result.wheels.is_empty()
+
+  Train { wheels: Map() }
+}
+
+pub fn Train.wheel(self, lane: Lane, role: Role) -> Teeth? { @wheels.get(Peg { lane, role }) }
+
+pub fn Train.peg_of(self, wheel: Teeth) -> Peg? {
+  claim match result {
+    some(peg) => @wheels.get(peg) == wheel
+    none => every _, other in @wheels { other != wheel }
+  }
+
+  for peg, other in @wheels {
+    if other == wheel { return peg }
+  }
+
+  none
+}
+
+pub fn Train.remove(edit self, peg: Peg) { _ = @wheels.swap_remove(peg) }
+
+// Puts a wheel on a peg. If it came from another peg, the wheel that it displaces goes there in
+// exchange, provided that it fits.
+pub fn Train.fit(edit self, peg: Peg, wheel: Teeth) {
+  require peg.takes(wheel)
+  claim @wheels.get(peg) == wheel
+  claim every other, kept in old @wheels {
+    other == peg or kept == wheel or @wheels.get(other) == kept
+  }
+
+  source = @peg_of(wheel)
+  displaced = @wheels.swap_remove(peg)
+  if source is some(from) and from != peg {
+    _ = @wheels.swap_remove(from)
+    if displaced is some(other) and from.takes(other) { @wheels[from] = other }
+  }
+
+  @wheels[peg] = wheel
+}
+
+pub fn Train.has_pair(self, lane: Lane) -> Bool {
+  @wheel(lane, :driver) is not none and @wheel(lane, :follower) is not none
+}
+
+// Whether the crank reaches the road wheel wherever the levers are. Idlers are optional.
+pub fn Train.is_complete(self, level: Level) -> Bool {
+  claim result == every lane: Lane {
+    if level.has_lane(lane) { @has_pair(lane) }
+  }
+
+  level.lanes().all(lane => @has_pair(lane))
+}
+
+// Whether every wheel comes from this tray, and is on a peg that this level has.
+pub fn Train.is_from(self, tray: [Teeth], level: Level) -> Bool {
+  @wheels.all((peg, wheel) => tray.has(wheel) and peg.is_in(level))
+}
+
+// How many turns a lane's follower makes for one of its driver's, or none if either is missing.
+pub fn Train.lane_ratio(self, lane: Lane) -> Fraction? {
+  claim (result is not none) == @has_pair(lane)
+
+  // As many teeth pass on one wheel as on the other, and each mesh reverses the direction.
+  claim if result is some(ratio)
+      and @wheel(lane, :driver) is some(a)
+      and @wheel(lane, :follower) is some(b) {
+    ratio.top.abs() * b == a * ratio.bottom
+      and ratio.is_negative() == (@wheel(lane, :idler) is none)
+  }
+
+  driver = try @wheel(lane, :driver)
+  follower = try @wheel(lane, :follower)
+  direction = if @wheel(lane, :idler) is none { -1 } else { 1 }
+  Fraction(direction * driver, follower)
+}
+
+// How many turns a dial's shaft makes for one of the crank's, or none if the drive doesn't reach
+// it.
+pub fn Train.ratio(self, level: Level, setting: Setting, dial: Dial) -> Fraction? {
+  claim if @is_complete(level) and level.allows(setting) { result is not none }
+
+  front = try @lane_ratio(:front(setting.front))
+  if dial == :middle { return front }
+  both = front.times(try @lane_ratio(:rear(setting.rear)))
+  if level.has_final_drive { both.times(try @lane_ratio(:final_drive)) } else { both }
+}
