@@ -1,4 +1,5 @@
 import ./level { Lane, Level }
+import ./puzzle { Puzzle }
 import ./train { Peg, Role, Teeth, Train }
 
 // Builds a train from text such as "12:18 20:14:30", which lists the level's lanes in order. A lane
@@ -31,4 +32,8 @@ pub fn text_of(level: Level, built: Train) -> Text {
 fn lane_text(built: Train, lane: Lane) -> Text {
   sizes = Role.all.filter_map(role => built.wheel(lane, role)).map(wheel => "{wheel}")
   if sizes.is_empty() { "-" } else { sizes.join(":") }
+}
+
+pub fn puzzle_of(level: Level, text: Str, spares: [Teeth]) -> Puzzle {
+  Puzzle.seal(level, train_of(level, text), spares) else panic("that train can't be sealed")
 }

@@ -1,0 +1,103 @@
+// A sealed gearbox with its tray of wheels, and the rule for what opens it.
+import ./dial { Notches }
+import ./fraction { Fraction }
+import ./level { Dial, Level, Setting }
+import ./train { Teeth, Train }
+
+// No dial turns more than this many times as fast as the crank. The player is told so, since
+// otherwise even the smallest turn would be ambiguous.
+pub const top_speed = 5
+
+pub type Puzzle {
+  pub readonly level: Level,
+  pub readonly secret: Train,
+  pub readonly tray: List<Teeth>,
+}
+  // The tray always has the wheels for one solution, which is the builder's own.
+  claim @secret.is_complete(@level) and @secret.is_from(@tray, @level)
+  claim keeps_to_top_speed(@secret, @level)
+
+// Seals a train in a case, unless it's unfinished or too fast. The tray is sorted, so that its
+// order gives nothing away.
+pub fn Puzzle.seal(level: Level, secret: Train, spares: [Teeth]) -> Puzzle? {
+  if not secret.is_complete(level) or not keeps_to_top_speed(secret, level) { return none }
+  if not secret.wheels.all((peg, _) => peg.is_in(level)) { return none }
+  Puzzle { level, secret, tray: (secret.wheels.values() + spares).sorted() }
+}
+
+fn keeps_to_top_speed(built: Train, level: Level) -> Bool {
+  level.settings().all(
+    setting => Dial.all.all(
+      which => built.ratio(level, setting, which) is some(ratio)
+        and ratio.top.abs() <= top_speed * ratio.bottom
+    )
+  )
+}
+
+pub fn Puzzle.ratio(self, setting: Setting, which: Dial) -> Fraction {
+  require @level.allows(setting)
+
+  @secret.ratio(@level, setting, which) else panic("a sealed train is complete")
+}
+
+// One experiment: the levers are set, and the crank is turned with both dials starting at zero.
+pub data Run { setting: Setting, notches: Notches }
+
+// What a dial of the sealed box shows after a run.
+pub fn Puzzle.reading(self, run: Run, which: Dial) -> Int {
+  dial.mark_at(dial.position(@ratio(run.setting, which), run.notches), @level.marks)
+}
+
+// What the same dial would show on the player's train, or none if the drive doesn't reach it.
+pub fn Puzzle.prediction(self, built: Train, run: Run, which: Dial) -> Int? {
+  ratio = try built.ratio(@level, run.setting, which)
+  dial.mark_at(dial.position(ratio, run.notches), @level.marks)
+}
+
+pub type Mistake = stands_still | wrong_way | too_fast | too_slow
+pub data Fault { setting: Setting, dial: Dial, mistake: Mistake }
+
+// How a shaft that turns at the ratio `built` differs from one that turns at `wanted`.
+fn mistake_in(built: Fraction?, wanted: Fraction) -> Mistake? {
+  ratio = built else return :stands_still
+  if ratio.equals(wanted) { return none }
+  if ratio.is_negative() != wanted.is_negative() { return :wrong_way }
+  if ratio.abs().is_below(wanted.abs()) { :too_slow } else { :too_fast }
+}
+
+// Both shafts have the same ratio and direction as the builder's, wherever the levers are.
+pub spec fn Puzzle.is_matched_by(self, built: Train) -> Bool {
+  every setting: Setting {
+    every which: Dial {
+      if @level.allows(setting) { @agrees_at(built, setting, which) }
+    }
+  }
+}
+
+spec fn Puzzle.agrees_at(self, built: Train, setting: Setting, which: Dial) -> Bool {
+  built.ratio(@level, setting, which) is some(ours)
+    and @secret.ratio(@level, setting, which) is some(theirs)
+    and ours.top * theirs.bottom == theirs.top * ours.bottom
+}
+
+// The first way in which a train differs from the sealed one, or none if it opens the case. The
+// middle dial comes first, since a mistake there spoils the road dial too.
+pub fn Puzzle.fault_in(self, built: Train) -> Fault? {
+  claim (result is none) == @is_matched_by(built)
+  claim if result is some(fault) { not @agrees_at(built, fault.setting, fault.dial) }
+
+  for which in Dial.all {
+    for setting in @level.settings() {
+      mistake =
+        mistake_in(built.ratio(@level, setting, which), @ratio(setting, which)) else continue
+      return Fault { setting, dial: which, mistake }
+    }
+  }
+
+  none
+}
+
+// No box is impossible: the tray can build a train that opens it.
+pub proof fn can_be_opened(puzzle: Puzzle) {
+  claim puzzle.secret.is_from(puzzle.tray, puzzle.level) and puzzle.is_matched_by(puzzle.secret)
+}
