@@ -20,6 +20,8 @@ pub type Puzzle {
 // Seals a train in a case, unless it's unfinished or too fast. The tray is sorted, so that its
 // order gives nothing away.
 pub fn Puzzle.seal(level: Level, secret: Train, spares: [Teeth]) -> Puzzle? {
+  claim if result is some(box) { box.level == level }
+
   if not secret.is_complete(level) or not keeps_to_top_speed(secret, level) { return none }
   if not secret.wheels.all((peg, _) => peg.is_in(level)) { return none }
   Puzzle { level, secret, tray: (secret.wheels.values() + spares).sorted() }
