@@ -1,0 +1,66 @@
+import ./helpers { puzzle_of, text_of, train_of }
+import ./level { Setting }
+
+fn sample() -> Game {
+  Game { serial: 1, box: puzzle_of(:club_run, "12:18 40:32 30:24 15:36", [16]) }
+}
+
+fn Game.build(edit self, text: Str) {
+  for peg, wheel in train_of(@box.level, text).wheels { @fit(peg, wheel) }
+}
+
+test "a run that's repeated is noted once" {
+  var game = sample()
+  game.record(Run { setting: Setting {}, notches: 12 })
+  game.record(Run { setting: Setting {}, notches: 12 })
+  game.record(Run { setting: Setting { rear: 1 }, notches: 12 })
+  expect game.runs.size == 2
+}
+
+test "a wheel that isn't in the tray, or a peg that isn't in the box, is refused" {
+  var game = sample()
+  game.fit(Peg { lane: :front(0), role: :driver }, 20)
+  game.fit(Peg { lane: :front(2), role: :driver }, 12)
+  game.fit(Peg { lane: :front(0), role: :idler }, 12)
+  expect game.built.wheels.is_empty()
+}
+
+test "an unfinished train can't be tried, and a wrong one counts once until it's changed" {
+  var game = sample()
+  game.try_lock()
+  expect game.wrong_tries == 0
+  game.build("12:16 40:32 30:24 15:36")
+  game.try_lock()
+  game.try_lock()
+  expect game.wrong_tries == 1 and game.fault is not none
+  game.build("12:18")
+  expect game.fault is none
+  game.try_lock()
+  expect game.outcome == :solved and game.stars() == 2
+}
+
+test "par is the most runs that still earn a star" {
+  count = each(4, 5)
+  var game = sample()
+  for notches in 1..=count { game.record(Run { setting: Setting {}, notches }) }
+  game.build("12:18 30:24 40:32 15:36")
+  game.try_lock()
+  expect game.stars() == if count == 4 { 3 } else { 2 }
+}
+
+test "a forced case earns nothing, and can't be solved afterward" {
+  var game = sample()
+  game.build("12:18 40:32 30:24 15:36")
+  game.force_open()
+  game.try_lock()
+  game.remove(Peg { lane: :front(0), role: :driver })
+  expect game.outcome == :forced and game.stars() == 0
+  expect text_of(:club_run, game.built) == "12:18 40:32 30:24 15:36"
+}
+
+test "any box that's dealt can be solved from its tray" (level: Level, serial: u32) {
+  var game = Game(level, serial)
+  for peg, wheel in copy game.box.secret.wheels { game.fit(peg, wheel) }
+  game.try_lock()
+  expect game.stars() == 3
+}
