@@ -78,3 +78,15 @@ pub fn turns_text(notches: Int) -> Text {
   if part.top == 0 { return "{whole}" }
   if whole == 0 { part.to_text() } else { "{whole} {part.to_text()}" }
 }
+
+// The same with its noun, as in "1/4 turn" or "3 turns".
+pub fn amount_text(notches: Int) -> Text {
+  "{turns_text(notches)} {if 0 < notches <= notches_per_turn { "turn" } else { "turns" }}"
+}
+
+// Reads the amount that a player has entered. A blank number of whole turns counts as zero.
+pub fn read_amount(whole_turns: Str, twelfths: Int) -> Notches? {
+  whole = if whole_turns.is_blank() { 0 } else { try whole_turns.trim().to_int() }
+  if not (0 <= whole <= most_turns) { return none }
+  Notches.of(whole * notches_per_turn + twelfths)
+}

@@ -25,3 +25,9 @@ test "no error builds up over a long turn" {
 test "an amount of cranking is written as a mixed number" {
   expect [1, 3, 12, 29, 1200].map(turns_text) == ["1/12", "1/4", "1", "2 5/12", "100"]
 }
+
+test "an amount is from a twelfth of a turn to a hundred turns" {
+  expect read_amount("", 1) == 1 and read_amount(" 2 ", 3) == 27 and read_amount("100", 0) == 1200
+  expect read_amount("0", 0) is none and read_amount("100", 1) is none
+  expect read_amount(each("-1", "1.5", "ten", "9223372036854775807"), 6) is none
+}

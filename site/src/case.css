@@ -1,0 +1,17 @@
+.case { display: grid; gap: 12px; padding: 14px 22px 24px }
+.instruments { display: grid; grid-template-columns: repeat(3, 1fr); gap: 10px }
+.levers { display: flex; justify-content: space-evenly; gap: 8px }
+
+figure { margin: 0 }
+figcaption { margin-top: 4px; color: #c5dcd1; font-size: 0.8rem; text-align: center }
+figcaption b { display: block; color: #fff; font: 600 1.2rem/1.2 var(--font-heading); white-space: nowrap }
+
+form { display: grid; gap: 8px; max-width: none }
+.quick, .amount { display: flex; gap: 6px }
+.quick button { flex: 1; min-width: 0; padding-inline: 0 }
+.quick button, input, select { border: 1px solid #ffffff38; background-color: var(--enamel-dark) }
+.quick button[aria-pressed="true"] { border-color: var(--brass); color: var(--brass-light) }
+.amount input { width: 4rem; text-align: right }
+.amount select { width: 6rem }
+.amount button { flex: 1; white-space: nowrap }
+[role="alert"] { color: #ffd2c4; font-size: 0.85rem }
