@@ -1,3 +1,4 @@
+import ./bench { Bench }
 import ./case { SealedCase }
 import ./instruments { Metals }
 
@@ -7,6 +8,7 @@ view Page() {
     <header><h1>"The Sealed Bicycle Gearbox"</h1></header>
     <main>
       <div class="side"><SealedCase/></div>
+      <div class="side"><Bench/></div>
     </main>
   </div>
 }

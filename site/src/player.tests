@@ -1,6 +1,8 @@
 // What a player does and sees, for the page's tests.
 import test_tabs { BrowserTab, css, wait }
 import ./dial { turns_text }
+import ./helpers { train_of }
+import ./level { Level }
 
 pub fn crank(tab: BrowserTab, turns: Int, twelfths: Int = 0) {
   tab.type("Whole turns", "{turns}")
@@ -10,3 +12,18 @@ pub fn crank(tab: BrowserTab, turns: Int, twelfths: Int = 0) {
 }
 
 pub fn dials(tab: BrowserTab) -> List<Text> { tab.texts(css(".dial output")) }
+
+// Fits the wheels of a train, which is written as train_of reads it.
+pub fn build(tab: BrowserTab, text: Str, level: Level = :club_run) {
+  for peg, wheel in train_of(level, text).wheels {
+    tab.click(peg.title())
+    tab.click("{wheel} teeth")
+  }
+}
+
+// The numbers on the wheels that are drawn in a lane, from its driver to its follower.
+pub fn lane_wheels(tab: BrowserTab, lane: Str) -> Text {
+  tab.texts(css(`[data-lane="` + lane + `"] .wheel text`)).join(":")
+}
+
+pub fn lane_ratios(tab: BrowserTab) -> Text { tab.texts(css(".tag .ratio")).join(" ") }

@@ -3,11 +3,15 @@ import ./dial { Notches, notches_per_turn }
 import ./game { Game }
 import ./level { Lane, Setting }
 import ./puzzle { Run }
+import ./train { Peg, Teeth }
 
 pub var current = Game(:club_run, 1)
 pub live box = @current.box
 
 pub var levers = Setting {}
+
+// The peg that the next wheel from the tray goes on.
+pub var chosen_peg = Peg { lane: :front(0), role: :driver }
 
 var last_run: Run? = none
 
@@ -29,6 +33,31 @@ pub live crank_turns = if @last_run is some(run) and run.setting == @levers {
 }
 
 pub fn engage(lane: Lane) { @levers = @levers.engaging(lane) }
+
+// The levers follow the chosen peg, so that the player sees what a change there does.
+pub fn choose(peg: Peg) {
+  @chosen_peg = peg
+  engage(peg.lane)
+}
+
+// A wheel from the tray goes on the chosen peg, and one that's in use goes back to the tray.
+pub fn pick(wheel: Teeth) {
+  if @current.built.peg_of(wheel) is some(holder) {
+    remove(holder)
+  } else {
+    fit(@chosen_peg, wheel)
+  }
+}
+
+pub fn fit(peg: Peg, wheel: Teeth) {
+  @current.fit(peg, wheel)
+  follower = Peg { ..peg, role: :follower }
+  choose(
+    if peg.role == :driver and not @current.built.wheels.has(follower) { follower } else { peg }
+  )
+}
+
+pub fn remove(peg: Peg) { @current.remove(peg) }
 
 pub action turn_crank(notches: Notches) {
   skip if running

@@ -15,6 +15,10 @@ pub const largest_idler = 18
 pub type Role = driver | idler | follower
 pub data Peg { lane: Lane, role: Role }
 
+pub fn Peg.title(self) -> Text {
+  if @lane == :final_drive { "Final {@role.name}" } else { "Lane {@lane.label()} {@role.name}" }
+}
+
 pub fn Peg.takes(self, wheel: Teeth) -> Bool { @role != :idler or wheel <= largest_idler }
 
 pub fn Peg.is_in(self, level: Level) -> Bool {

@@ -1,0 +1,69 @@
+.bench { border-radius: 14px; box-shadow: 0 10px 28px #0008 }
+
+.board {
+  --rule: #ffffff0b;
+  position: relative;
+  border: 1px solid #36526a;
+  border-radius: 14px 14px 0 0;
+  background:
+    linear-gradient(var(--rule) 1px, #0000 1px) center / 24px 24px,
+    linear-gradient(90deg, var(--rule) 1px, #0000 1px) center / 24px 24px,
+    radial-gradient(90% 120% at 50% 30%, #1e3a50, #122331);
+}
+
+.peg {
+  position: absolute;
+  display: grid;
+  place-content: center;
+  aspect-ratio: 1;
+  min-width: 0;
+  min-height: 0;
+  height: auto;
+  padding: 0;
+  border-radius: 50%;
+  color: #a9c5d8;
+  background: none;
+  font-size: 0.8rem;
+  translate: -50% -50%;
+  cursor: pointer;
+}
+
+.peg.idler.vacant { z-index: 1; border: 1px dashed #8fb2c9; background: #0d1820; font-size: 1rem }
+.peg:hover { box-shadow: 0 0 0 2px #ffffff70 }
+.peg[aria-pressed="true"] { color: #fff; box-shadow: 0 0 0 2px #7fe3ff, 0 0 16px 2px #7fe3ff80 }
+
+.tray {
+  display: grid;
+  gap: 6px;
+  padding: 10px 16px 12px;
+  border: 1px solid #6b4a2b;
+  border-radius: 0 0 14px 14px;
+  background: linear-gradient(#4a311c, #362314);
+}
+
+.prompt { color: #e6d5bb; font-size: 0.9rem }
+.prompt b { color: #a8ecff }
+
+.wheels {
+  --tray-scale: 0.66;
+  display: flex;
+  flex-wrap: wrap;
+  align-items: center;
+  justify-content: center;
+  gap: 2px 6px;
+  padding: 6px;
+  border-radius: 8px;
+  background: #1f140b;
+  box-shadow: inset 0 2px 8px #000a;
+}
+
+.wheels.crowded { --tray-scale: 0.5 }
+
+.spare { display: grid; place-items: center; width: auto; min-width: 36px; min-height: 36px; padding: 0; border-radius: 50%; background: none; cursor: pointer }
+.spare > * { grid-area: 1 / 1 }
+.spare svg { height: auto; transition: rotate 0.5s, opacity 0.2s }
+.spare:hover:enabled svg { rotate: 40deg }
+.spare span { z-index: 1; width: 21px; border-radius: 50%; color: var(--ink); background: var(--paper); font: 700 14px/21px var(--font-heading); text-align: center }
+.spare[aria-pressed="true"] svg { opacity: 0.15 }
+.spare[aria-pressed="true"] span { color: #b9a382; background: #1f140b }
+.spare:disabled { opacity: 0.3; cursor: not-allowed }

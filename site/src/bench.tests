@@ -1,0 +1,45 @@
+import test_tabs { css, open_tab }
+import ./player { build, crank, lane_ratios, lane_wheels }
+
+with test_tabs
+
+test "the bench starts empty, and the tray has the box's wheels in order" {
+  tab = open_tab("/")
+  expect tab.texts(css(".spare span")).join(" ") == "12 15 16 18 20 24 30 32 36"
+  expect lane_ratios(tab) == "? ? ? ?" and tab.count(css(".mounted")) == 0
+}
+
+test "two picks fill a lane, and a third replaces its follower" {
+  tab = open_tab("/")
+  tab.click("30 teeth")
+  tab.click("20 teeth")
+  expect lane_wheels(tab, "1") == "30:20" and lane_ratios(tab) == "−3/2 ? ? ?"
+  tab.click("36 teeth")
+  expect lane_wheels(tab, "1") == "30:36" and lane_ratios(tab) == "−5/6 ? ? ?"
+  expect tab.texts(css(`.spare[aria-pressed="true"] span`)) == ["30", "36"]
+}
+
+test "a wheel goes back when it's picked again, or when Delete is pressed on its peg" {
+  tab = open_tab("/")
+  build(tab, "30:20 12:15")
+  tab.click("30 teeth")
+  tab.press_in("Lane 2 follower", "delete")
+  expect lane_wheels(tab, "1") == "20" and lane_wheels(tab, "2") == "12"
+}
+
+test "choosing a peg moves the lever to its lane" {
+  tab = open_tab("/")
+  tab.click("Lane B follower")
+  expect tab.is_checked("Rear lever B") and tab.is_checked("Front lever 1")
+  expect tab.texts(css(".lane.idle .name")) == ["2", "A"]
+  expect tab.texts(css(".prompt b")) == ["Lane B follower:"]
+}
+
+test "the player's train turns with the crank" {
+  tab = open_tab("/")
+  build(tab, "30:20 - 12:36")
+  crank(tab, 0, twelfths: 3)
+  expect tab.attribute(css(`[data-shaft="crank"] .pointer`), "transform") == "rotate(90.00)"
+  expect tab.attribute(css(`[data-shaft="middle"] .pointer`), "transform") == "rotate(225.00)"
+  expect tab.attribute(css(`[data-shaft="road"] .pointer`), "transform") == "rotate(45.00)"
+}
