@@ -57,3 +57,24 @@ button.primary:hover:enabled { filter: brightness(1.08) }
   letter-spacing: 0.14em;
   text-transform: uppercase;
 }
+
+/* A sheet of the player's own notes. */
+.paper {
+  --background: var(--paper);
+  --card: var(--paper);
+  --border: #d9cda9;
+  --muted: #ebe1c5;
+  --muted-foreground: #66583f;
+  display: grid;
+  grid-template-columns: minmax(0, 1fr);
+  gap: 8px;
+  padding: 12px 16px 14px;
+  border-radius: 6px;
+  color: var(--ink);
+  background: var(--paper);
+  box-shadow: 0 10px 28px #0008;
+}
+
+.paper > header { display: flex; align-items: baseline; justify-content: space-between; gap: 12px }
+.paper > header h2 { font-size: 1.15rem }
+.paper > header p { color: var(--muted-foreground); font-size: 0.85rem }

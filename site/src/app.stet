@@ -1,6 +1,7 @@
 import ./bench { Bench }
 import ./case { SealedCase }
 import ./instruments { Metals }
+import ./notebook { Notebook }
 
 view Page() {
   <div class="page dark">
@@ -8,7 +9,7 @@ view Page() {
     <header><h1>"The Sealed Bicycle Gearbox"</h1></header>
     <main>
       <div class="side"><SealedCase/></div>
-      <div class="side"><Bench/></div>
+      <div class="side"><Bench/><Notebook/></div>
     </main>
   </div>
 }

@@ -27,3 +27,8 @@ pub fn lane_wheels(tab: BrowserTab, lane: Str) -> Text {
 }
 
 pub fn lane_ratios(tab: BrowserTab) -> Text { tab.texts(css(".tag .ratio")).join(" ") }
+
+// The notebook's rows, from the top, with a bar between the cells.
+pub fn notes(tab: BrowserTab) -> List<Text> {
+  tab.texts(css("tbody tr:has(.reading) td")).chunks(5).map(cells => cells.join(" | "))
+}

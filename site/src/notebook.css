@@ -1,0 +1,5 @@
+.reading { display: flex; flex-wrap: wrap; align-items: center; gap: 0 6px }
+.reading b { min-width: 2ch; font-variant-numeric: tabular-nums; text-align: right }
+.reading span { display: inline-flex; align-items: center; gap: 2px; font-size: 0.85rem; white-space: nowrap }
+.agrees { color: #1c6b3f }
+.differs { color: #a82a1a }
