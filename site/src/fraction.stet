@@ -11,6 +11,13 @@ pub fn Fraction.times(self, other: Fraction) -> Fraction {
   Fraction(@top * other.top, @bottom * other.bottom)
 }
 
+pub fn Fraction.divided_by(self, other: Fraction) -> Fraction {
+  require other.top != 0
+
+  sign = if other.is_negative() { -1 } else { 1 }
+  Fraction(sign * @top * other.bottom, @bottom * other.top.abs())
+}
+
 pub fn Fraction.equals(self, other: Fraction) -> Bool { @top * other.bottom == other.top * @bottom }
 
 pub fn Fraction.is_below(self, other: Fraction) -> Bool {

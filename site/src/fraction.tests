@@ -4,6 +4,7 @@ test "fractions are compared by their value" {
   expect Fraction(-3, 2).is_below(Fraction(-4, 3))
   expect not Fraction(2, 4).is_below(Fraction(1, 2))
   expect Fraction(-2, 3).times(Fraction(-9, 4)).equals(Fraction(3, 2))
+  expect Fraction(10, 9).divided_by(Fraction(-2, 3)).equals(Fraction(-5, 3))
 }
 
 test "a fraction is written in its lowest terms" {

@@ -4,7 +4,7 @@ import ./fraction { Fraction }
 import ./level { Dial, Level, Setting }
 import ./train { Teeth, Train }
 
-// No dial turns more than this many times as fast as the crank. The player is told so, since
+// Each dial turns less than this many times as fast as the crank. The player is told so, since
 // otherwise even the smallest turn would be ambiguous.
 pub const top_speed = 5
 
@@ -31,7 +31,7 @@ fn keeps_to_top_speed(built: Train, level: Level) -> Bool {
   level.settings().all(
     setting => Dial.all.all(
       which => built.ratio(level, setting, which) is some(ratio)
-        and ratio.top.abs() <= top_speed * ratio.bottom
+        and ratio.top.abs() < top_speed * ratio.bottom
     )
   )
 }
