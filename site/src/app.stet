@@ -1,5 +1,6 @@
 import ./bench { Bench }
 import ./case { SealedCase }
+import ./chart { Chart }
 import ./instruments { Metals }
 import ./notebook { Notebook }
 
@@ -8,7 +9,7 @@ view Page() {
     <Metals/>
     <header><h1>"The Sealed Bicycle Gearbox"</h1></header>
     <main>
-      <div class="side"><SealedCase/></div>
+      <div class="side"><SealedCase/><Chart/></div>
       <div class="side"><Bench/><Notebook/></div>
     </main>
   </div>

@@ -1,0 +1,48 @@
+import test_tabs { BrowserTab, css, open_tab }
+import ./player { build, crank }
+
+with test_tabs
+
+fn ranges(tab: BrowserTab) -> List<Text> { tab.texts(css(".range")) }
+
+test "a large turn is ambiguous until a small one settles it" {
+  tab = open_tab("/")
+  expect ranges(tab) == ["no readings yet", "no readings yet"]
+  crank(tab, 1)
+  expect ranges(tab) == ["10 ranges fit: try a smaller turn", "10 ranges fit: try a smaller turn"]
+  crank(tab, 0, twelfths: 1)
+  expect ranges(tab) == ["−0.675 to −0.658", "1.108 to 1.125"]
+}
+
+test "the middle dial's readings carry over to another rear lane, and no others do" {
+  tab = open_tab("/")
+  crank(tab, 0, twelfths: 1)
+  tab.click("Rear lever B")
+  expect ranges(tab) == ["−0.70 to −0.50", "no readings yet"]
+  tab.click("Front lever 2")
+  expect ranges(tab) == ["no readings yet", "no readings yet"]
+}
+
+test "the player's ratio is marked on the line, and judged against the bands" {
+  tab = open_tab("/")
+  crank(tab, 0, twelfths: 1)
+  build(tab, "20:32 - 36:12")
+  expect tab.texts(css(".own"))
+    == ["Yours is −0.6250, which fits", "Yours is 1.8750, which doesn't fit"]
+  expect tab.texts(css(".remainder")) == ["If lane 1 is right, lane A is −2.08 to −1.76"]
+
+  // The middle dial's line runs from −1.1 to −0.1, and the road dial's from 0.7 to 1.7.
+  expect tab.attribute(css(`[data-dial="middle"] .bands`), "d")
+    == "M152.00 12.0H228.00v30.0H152.00Z"
+  expect tab.attribute(css(`[data-dial="middle"] .marker`), "d") == "M180.5 10l-5 -9h10l-5 9v32"
+  expect tab.attribute(css(`[data-dial="road"] .marker`), "d") == "M380 6l-10 -5v10Z"
+}
+
+test "a jump from a tiny turn to a huge one leaves a gap to fill" {
+  tab = open_tab("/")
+  crank(tab, 0, twelfths: 1)
+  crank(tab, 12)
+
+  // Twelve turns repeat every 1/12, so −2/3 and −7/12 both fit, and so does a sliver below −1/2.
+  expect ranges(tab)[0] == "3 ranges fit: try a turn in between"
+}
