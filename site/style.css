@@ -21,6 +21,7 @@ body {
   background: radial-gradient(120% 80% at 30% 0, #33291f, #191410 70%) fixed #191410;
 }
 
+p { margin: 0 }
 h1, h2, h3 { font-family: var(--font-heading); font-weight: 600; letter-spacing: 0 }
 
 button.primary {

@@ -45,7 +45,7 @@
 .prompt b { color: #a8ecff }
 
 .wheels {
-  --tray-scale: 0.66;
+  --tray-scale: 0.5;
   display: flex;
   flex-wrap: wrap;
   align-items: center;
@@ -57,11 +57,12 @@
   box-shadow: inset 0 2px 8px #000a;
 }
 
-.wheels.crowded { --tray-scale: 0.5 }
+.wheels.crowded { --tray-scale: 0.34 }
 
 .spare { display: grid; place-items: center; width: auto; min-width: 36px; min-height: 36px; padding: 0; border-radius: 50%; background: none; cursor: pointer }
 .spare > * { grid-area: 1 / 1 }
 .spare svg { height: auto; transition: rotate 0.5s, opacity 0.2s }
+.spare :global(.cap), .spare :global(text) { display: none }
 .spare:hover:enabled svg { rotate: 40deg }
 .spare span { z-index: 1; width: 21px; border-radius: 50%; color: var(--ink); background: var(--paper); font: 700 14px/21px var(--font-heading); text-align: center }
 .spare[aria-pressed="true"] svg { opacity: 0.15 }

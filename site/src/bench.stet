@@ -1,5 +1,6 @@
 // The bench, where the player fits wheels from the tray into a train.
 import ./layout { Layout, Pose }
+import ./lock { Lock }
 import ./session
 import ./train { Peg, Role, Teeth }
 import ./wheel { Wheel }
@@ -69,6 +70,7 @@ view Tray() {
     >
       for teeth in session.box.tray { <TrayWheel teeth={teeth}/> }
     </div>
+    <Lock/>
   </div>
 }
 
@@ -85,7 +87,7 @@ view TrayWheel(teeth: Teeth) {
   >
     <svg
       viewBox="{-@reach} {-@reach} {2.0 * @reach} {2.0 * @reach}"
-      style.width="calc({2.0 * @reach}px * var(--tray-scale))"
+      style.width="calc({2.0 * @reach}px * var(--tray-scale) + 16px)"
       aria-hidden="true"
     >
       <Wheel teeth={teeth}/>

@@ -17,7 +17,7 @@ pub view SealedCase() {
   }
 
   <section class="case enamel" aria-label="The sealed case">
-    <h2 class="nameplate">"{session.box.level.title} · No. {session.current.serial}"</h2>
+    <h2 class="nameplate">{session.box_title}</h2>
     <div class="instruments">
       <Crank amount={@amount}/>
       for which in Dial.all {

@@ -3,3 +3,7 @@
 .reading span { display: inline-flex; align-items: center; gap: 2px; font-size: 0.85rem; white-space: nowrap }
 .agrees { color: #1c6b3f }
 .differs { color: #a82a1a }
+
+section :global(table), section :global(th), section :global(td) { --row-background: var(--paper); background: var(--paper) }
+section :global(th), section :global(td) { text-align: start }
+section :global(th button) { flex-direction: row }

@@ -5,10 +5,11 @@ import ./helpers { train_of }
 import ./level { Level }
 
 pub fn crank(tab: BrowserTab, turns: Int, twelfths: Int = 0) {
+  tab.set_frame_rate(10)
   tab.type("Whole turns", "{turns}")
   tab.type("Part of a turn", "+ {turns_text(twelfths)}")
   tab.click("Turn the crank")
-  wait(2200ms)
+  wait(2500ms)
 }
 
 pub fn dials(tab: BrowserTab) -> List<Text> { tab.texts(css(".dial output")) }

@@ -7,6 +7,7 @@ import ./train { Peg, Teeth }
 
 pub var current = Game(:club_run, 1)
 pub live box = @current.box
+pub live box_title = "{@box.level.title} · No. {@current.serial}"
 
 pub var levers = Setting {}
 
@@ -59,13 +60,23 @@ pub fn fit(peg: Peg, wheel: Teeth) {
 
 pub fn remove(peg: Peg) { @current.remove(peg) }
 
+// If the lock finds a fault, the levers go to where it is.
+pub fn try_lock() {
+  @current.try_lock()
+  if @current.fault is some(fault) { @levers = fault.setting }
+}
+
+pub fn force_open() { @current.force_open() }
+
+pub fn prefers_stillness() -> Bool { Window.matches_media("(prefers-reduced-motion: reduce)") }
+
 pub action turn_crank(notches: Notches) {
   skip if running
 
   run = Run { setting: @levers, notches }
   @last_run = run
   @progress = 0.0
-  if not Window.matches_media("(prefers-reduced-motion: reduce)") { await play_out(notches) }
+  if not prefers_stillness() { await play_out(notches) }
   @progress = 1.0
   @current.record(run)
 }

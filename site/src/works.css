@@ -2,7 +2,7 @@ svg { display: block; width: 100% }
 text { text-anchor: middle; dominant-baseline: central }
 
 .lane { transition: opacity 0.25s }
-.lane.idle { opacity: 0.5 }
+.lane.idle { opacity: 0.6 }
 .vacancy { fill: #0d1820d9; stroke: #8fb2c9; stroke-dasharray: 4 5 }
 
 .chain { fill: none; stroke: #66727b; stroke-width: 2 }

@@ -1,0 +1,54 @@
+// The buttons that open the case, and what the lock says about a wrong train.
+import icons { Icon }
+import widgets/dialog
+import ./puzzle { Fault }
+import ./session
+
+pub view Lock() {
+  live played = session.current
+  live unfinished = unfinished_lanes()
+
+  <div class="lock">
+    <p role="status" class.fault={@played.fault is not none}>
+      if @played.fault is some(fault) {
+        "The lock holds. {fault_text(fault)}"
+      } else if @unfinished > 0 {
+        "{@unfinished.with_noun("lane", "lanes")} still to fit."
+      } else {
+        "Every lane is fitted. A wrong try costs a star."
+      }
+    </p>
+    <button class="ghost" on.click={await give_up()}>"Give up"</button>
+    <button class="primary" disabled={not @played.can_try()} on.click={session.try_lock()}>
+      <Icon name={icons.key_round}/>"Try the lock"
+    </button>
+  </div>
+}
+
+fn unfinished_lanes() -> Int {
+  session.box.level.lanes().count(lane => not session.current.built.has_pair(lane))
+}
+
+fn fault_text(fault: Fault) -> Text {
+  how = match fault.mistake {
+    :stands_still => "stands still"
+    :wrong_way => "turns the wrong way"
+    :too_fast => "turns too fast"
+    :too_slow => "turns too slowly"
+  }
+
+  "At {fault.setting.label()}, your {fault.dial.name} dial {how}."
+}
+
+fn give_up() {
+  detail = "You'll see the builder's wheels, and this box will earn no stars."
+  if await dialog.confirm(
+    "Force the case open?",
+    detail,
+    accept: "Force it open",
+    decline: "Keep trying",
+    is_destructive: true,
+  ) {
+    session.force_open()
+  }
+}

@@ -1,0 +1,77 @@
+import test_tabs { BrowserTab, css, open_tab, wait }
+import ./player { build, crank, lane_ratios, lane_wheels }
+
+with test_tabs
+
+const builders = "16:24 15:12 30:18 20:32"
+
+fn lock_says(tab: BrowserTab) -> Text { tab.texts(css(".lock p")).join("") }
+
+fn angle(tab: BrowserTab, selector: Str) -> F64 {
+  transform = tab.attribute(css(selector), "transform") else ""
+  transform.replace("rotate(", "").replace(")", "").to_float() else panic("that isn't a rotation")
+}
+
+test "the builder's own train opens the case, for three stars" {
+  tab = open_tab("/")
+  crank(tab, 1)
+  build(tab, builders)
+  tab.click("Try the lock")
+  expect tab.is_focused(css("#verdict")) and tab.is_visible("The case springs open!")
+  expect tab.texts(css(".awards .won"))
+    == ["Every ratio matches", "1 run, against a par of 4", "Right the first time"]
+  expect ["1", "2", "A", "B"].map(lane => lane_wheels(tab, lane)).join(" ") == builders
+}
+
+test "the lock waits for every lane, and says what's wrong with a train" {
+  tab = open_tab("/")
+  build(tab, "16:24 15:12 36:18")
+  expect tab.is_disabled("Try the lock") and lock_says(tab) == "1 lane still to fit."
+  build(tab, "- - - 20:32")
+  tab.click("Try the lock")
+  expect lock_says(tab) == "The lock holds. At 1A, your road dial turns too fast."
+  expect tab.is_disabled("Try the lock")
+  expect tab.is_checked("Front lever 1") and tab.is_checked("Rear lever A")
+
+  build(tab, "- - 30")
+  tab.click("Try the lock")
+  expect tab.texts(css(".awards li:not(.won)")) == ["1 wrong try"]
+}
+
+test "a fifth run loses the star for par" {
+  tab = open_tab("/")
+  for turns in 1..=5 { crank(tab, turns) }
+  build(tab, builders)
+  tab.click("Try the lock")
+  expect tab.texts(css(".awards li:not(.won)")) == ["5 runs, against a par of 4"]
+}
+
+test "giving up asks first, and then shows both trains" {
+  tab = open_tab("/")
+  build(tab, "36:12")
+  tab.click("Give up")
+  tab.click("Keep trying")
+  expect lane_ratios(tab) == "−3 ? ? ?"
+  tab.click("Give up")
+  tab.click("Force it open")
+  expect tab.is_visible("You force the case open.") and tab.count(css(".awards")) == 0
+  expect lane_ratios(tab) == "−2/3 −5/4 −5/3 −5/8"
+  tab.click("Yours")
+  expect lane_ratios(tab) == "−3 ? ? ?"
+  expect tab.is_visible("In 1A, the drive doesn't reach the road wheel.")
+}
+
+test "the opened case spins at its ratios, drives the bicycle and can be paused" {
+  tab = open_tab("/")
+  build(tab, builders)
+  tab.click("Try the lock")
+  expect tab.is_visible("In 2B, the road wheel goes forward at 25/32 of the crank's speed.")
+  wait(2s)
+  tab.click("Pause")
+  turned = angle(tab, `[data-shaft="crank"] .pointer`)
+  expect 140.0 < turned < 170.0
+  expect angle(tab, `[data-shaft="middle"] .pointer`).is_near(360.0 - turned * 1.25, 0.05)
+  expect angle(tab, ".rear .rotor").is_near(turned * 25.0 / 32.0, 0.05)
+  wait(1s)
+  expect angle(tab, `[data-shaft="crank"] .pointer`) == turned
+}
