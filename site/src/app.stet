@@ -1,8 +1,11 @@
 import widgets/dialog
+import widgets/tabs
 import ./bench { Bench }
+import ./bicycle { Bicycle }
 import ./case { SealedCase }
 import ./chart { Chart }
 import ./instruments { Metals }
+import ./levels { LevelTabs }
 import ./notebook { Notebook }
 import ./opened { OpenedCase }
 import ./session
@@ -10,15 +13,20 @@ import ./session
 view Page() {
   <div class="page dark">
     <Metals/>
-    <header><h1>"The Sealed Bicycle Gearbox"</h1></header>
-    <main>
-      if session.current.is_sealed() {
-        <div class="side"><SealedCase/><Chart/></div>
-        <div class="side"><Bench/><Notebook/></div>
-      } else {
-        <OpenedCase/>
-      }
-    </main>
+    <header>
+      <h1><Bicycle class="emblem"/>"The Sealed Bicycle Gearbox"</h1>
+      <LevelTabs/>
+    </header>
+    <tabs.Panel id="levels">
+      <main key={session.box_title}>
+        if session.current.is_sealed() {
+          <div class="side"><SealedCase/><Chart/></div>
+          <div class="side"><Bench/><Notebook/></div>
+        } else {
+          <OpenedCase/>
+        }
+      </main>
+    </tabs.Panel>
     <dialog.ConfirmDialog/>
   </div>
 }

@@ -57,9 +57,9 @@
   box-shadow: inset 0 2px 8px #000a;
 }
 
-.wheels.crowded { --tray-scale: 0.34 }
+.wheels.crowded { --tray-scale: 0.27; column-gap: 2px }
 
-.spare { display: grid; place-items: center; width: auto; min-width: 36px; min-height: 36px; padding: 0; border-radius: 50%; background: none; cursor: pointer }
+.spare { display: grid; place-items: center; width: auto; min-width: 32px; min-height: 36px; padding: 0; border-radius: 50%; background: none; cursor: pointer }
 .spare > * { grid-area: 1 / 1 }
 .spare svg { height: auto; transition: rotate 0.5s, opacity 0.2s }
 .spare :global(.cap), .spare :global(text) { display: none }

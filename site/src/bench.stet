@@ -87,7 +87,7 @@ view TrayWheel(teeth: Teeth) {
   >
     <svg
       viewBox="{-@reach} {-@reach} {2.0 * @reach} {2.0 * @reach}"
-      style.width="calc({2.0 * @reach}px * var(--tray-scale) + 16px)"
+      style.width="calc({2.0 * @reach}px * var(--tray-scale) + 14px)"
       aria-hidden="true"
     >
       <Wheel teeth={teeth}/>

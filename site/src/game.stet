@@ -1,4 +1,5 @@
 // One attempt at one gearbox: the runs in the notebook, the train on the bench, and how it ended.
+import json { Json }
 import ./deal { deal }
 import ./level { Level }
 import ./puzzle { Fault, Puzzle, Run }
@@ -19,9 +20,16 @@ pub type Game {
 }
   claim @built.is_from(@box.tray, @box.level)
   claim @runs.all(run => @box.level.allows(run.setting))
+  claim if @fault is some(fault) { @box.level.allows(fault.setting) }
   claim if @outcome == :solved { @box.fault_in(@built) is none }
 
-pub fn Game.new(level: Level, serial: Int) -> Game { Game { serial, box: deal(level, serial) } }
+pub Game is Json
+
+pub fn Game.new(level: Level, serial: Int) -> Game {
+  claim result.box.level == level
+
+  Game { serial, box: deal(level, serial) }
+}
 
 pub fn Game.is_sealed(self) -> Bool { @outcome == :sealed }
 

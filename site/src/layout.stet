@@ -54,7 +54,10 @@ pub fn Layout.peg_place(self, peg: Peg) -> Point {
   }
 }
 
+// A label goes beside the point where its wheels meet. The final drive has a chain in the way
+// there.
 pub fn Layout.label_place(self, lane: Lane) -> Point {
+  if lane == :final_drive { return @in_lane(lane, -76.0, 96.0) }
   between = @radius(Peg { lane, role: :driver }) - @radius(Peg { lane, role: :follower })
   @in_lane(lane, between, aside + 2.0)
 }

@@ -3,6 +3,7 @@
 // The crank drives the middle shaft through one of the front lanes, and the middle shaft drives the
 // road wheel through one of the rear lanes. A lever chooses each. Some boxes then have a final
 // drive, which is a lane that's always engaged.
+import json { Json }
 import ./dial { Marks }
 
 // A lever has up to three gates, with a lane for each.
@@ -20,8 +21,10 @@ pub table Level | title: Str | front_gates: GateCount | rear_gates: GateCount
 
 // Where the two levers are.
 pub data Setting { front: Gate = 0, rear: Gate = 0 }
+pub Setting is Json
 
 pub type Lane = front(Gate) | rear(Gate) | final_drive
+pub Lane is Json
 
 pub table Dial | title: Str {
   middle       | "Middle dial"

@@ -4,6 +4,7 @@ import ./bicycle { Bicycle }
 import ./case { Levers }
 import ./fraction { Fraction }
 import ./layout { Layout, Pose }
+import ./levels { Onward }
 import ./session
 import ./works { Works }
 
@@ -35,6 +36,7 @@ pub view OpenedCase() {
       <Verdict/>
       <Bicycle crank_turns={@pose.of(:crank)} road_turns={@pose.of(:road)}/>
       <p class="gear">{gear_text(@shown.ratio(@level, session.levers, :road))}</p>
+      <Onward/>
     </div>
     <div class="casing enamel">
       <h2 class="nameplate">{session.box_title}</h2>

@@ -71,7 +71,7 @@ test "the opened case spins at its ratios, drives the bicycle and can be paused"
   turned = angle(tab, `[data-shaft="crank"] .pointer`)
   expect 140.0 < turned < 170.0
   expect angle(tab, `[data-shaft="middle"] .pointer`).is_near(360.0 - turned * 1.25, 0.05)
-  expect angle(tab, ".rear .rotor").is_near(turned * 25.0 / 32.0, 0.05)
+  expect angle(tab, ".opened .rear .rotor").is_near(turned * 25.0 / 32.0, 0.05)
   wait(1s)
   expect angle(tab, `[data-shaft="crank"] .pointer`) == turned
 }

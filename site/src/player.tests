@@ -33,3 +33,5 @@ pub fn lane_ratios(tab: BrowserTab) -> Text { tab.texts(css(".tag .ratio")).join
 pub fn notes(tab: BrowserTab) -> List<Text> {
   tab.texts(css("tbody tr:has(.reading) td")).chunks(5).map(cells => cells.join(" | "))
 }
+
+pub fn go_to(tab: BrowserTab, level: Level) { tab.click(css(".level .title", text: level.title)) }

@@ -1,4 +1,5 @@
 // A sealed gearbox with its tray of wheels, and the rule for what opens it.
+import json { Json }
 import ./dial { Notches }
 import ./fraction { Fraction }
 import ./level { Dial, Level, Setting }
@@ -16,6 +17,8 @@ pub type Puzzle {
   // The tray always has the wheels for one solution, which is the builder's own.
   claim @secret.is_complete(@level) and @secret.is_from(@tray, @level)
   claim keeps_to_top_speed(@secret, @level)
+
+pub Puzzle is Json
 
 // Seals a train in a case, unless it's unfinished or too fast. The tray is sorted, so that its
 // order gives nothing away.
@@ -44,6 +47,7 @@ pub fn Puzzle.ratio(self, setting: Setting, which: Dial) -> Fraction {
 
 // One experiment: the levers are set, and the crank is turned with both dials starting at zero.
 pub data Run { setting: Setting, notches: Notches }
+pub Run is Json
 
 // What a dial of the sealed box shows after a run.
 pub fn Puzzle.reading(self, run: Run, which: Dial) -> Int {
@@ -58,6 +62,7 @@ pub fn Puzzle.prediction(self, built: Train, run: Run, which: Dial) -> Int? {
 
 pub type Mistake = stands_still | wrong_way | too_fast | too_slow
 pub data Fault { setting: Setting, dial: Dial, mistake: Mistake }
+pub Fault is Json
 
 // How a shaft that turns at the ratio `built` differs from one that turns at `wanted`.
 fn mistake_in(built: Fraction?, wanted: Fraction) -> Mistake? {
@@ -86,7 +91,9 @@ spec fn Puzzle.agrees_at(self, built: Train, setting: Setting, which: Dial) -> B
 // middle dial comes first, since a mistake there spoils the road dial too.
 pub fn Puzzle.fault_in(self, built: Train) -> Fault? {
   claim (result is none) == @is_matched_by(built)
-  claim if result is some(fault) { not @agrees_at(built, fault.setting, fault.dial) }
+  claim if result is some(fault) {
+    @level.allows(fault.setting) and not @agrees_at(built, fault.setting, fault.dial)
+  }
 
   for which in Dial.all {
     for setting in @level.settings() {

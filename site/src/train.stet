@@ -3,6 +3,7 @@
 // Each lane has a driver, which turns a follower either directly or through an idler. The pegs
 // slide until the wheels meet, so any sizes will mesh. Chains link the lanes to the shafts, one to
 // one.
+import json { Json }
 import ./fraction { Fraction }
 import ./level { Dial, Lane, Level, Setting }
 
@@ -14,6 +15,7 @@ pub const largest_idler = 18
 
 pub type Role = driver | idler | follower
 pub data Peg { lane: Lane, role: Role }
+pub Peg is Json
 
 pub fn Peg.title(self) -> Text {
   if @lane == :final_drive { "Final {@role.name}" } else { "Lane {@lane.label()} {@role.name}" }
@@ -27,10 +29,13 @@ pub fn Peg.is_in(self, level: Level) -> Bool {
 
 pub type Train { pub readonly wheels: Map<Peg, Teeth> }
   // No wheel is on two pegs, or on a peg that it's too large for.
+  // allow(slow-guard): there are only 21 pegs.
   claim every peg, wheel in @wheels {
     every other_peg, other_wheel in @wheels { peg == other_peg or wheel != other_wheel }
   }
   claim every peg, wheel in @wheels { peg.takes(wheel) }
+
+pub Train is Json
 
 pub fn Train.new() -> Train {
   claim result.wheels.is_empty()
@@ -95,6 +100,7 @@ pub fn Train.is_from(self, tray: [Teeth], level: Level) -> Bool {
 // How many turns a lane's follower makes for one of its driver's, or none if either is missing.
 pub fn Train.lane_ratio(self, lane: Lane) -> Fraction? {
   claim (result is not none) == @has_pair(lane)
+  claim if result is some(ratio) { -40 <= ratio.top <= 40 and ratio.bottom <= 40 }
 
   // As many teeth pass on one wheel as on the other, and each mesh reverses the direction.
   claim if result is some(ratio)
@@ -114,6 +120,9 @@ pub fn Train.lane_ratio(self, lane: Lane) -> Fraction? {
 // it.
 pub fn Train.ratio(self, level: Level, setting: Setting, dial: Dial) -> Fraction? {
   claim if @is_complete(level) and level.allows(setting) { result is not none }
+
+  // The numbers stay small, so comparing two ratios can't overflow.
+  claim if result is some(ratio) { -64_000 <= ratio.top <= 64_000 and ratio.bottom <= 64_000 }
 
   front = try @lane_ratio(:front(setting.front))
   if dial == :middle { return front }

@@ -1,0 +1,41 @@
+// The choice of level, with the stars that have been won at each.
+import icons { Icon }
+import widgets/tabs
+import ./level { Level }
+import ./session
+
+pub view LevelTabs() {
+  <tabs.Tabs
+    id="levels"
+    aria-label="Levels"
+    items={Level.all}
+    selected={session.level}
+    on.select={session.go_to(value)}
+  >
+    view label(choice) {
+      stars = session.best_stars(choice)
+      <span class="level">
+        <span class="title">{choice.title}</span>
+        <span class="stars" role="img" aria-label={stars.with_noun("star", "stars")}>
+          for count in 1..=3 {
+            <span class.won={count <= stars}><Icon name={icons.star}/></span>
+          }
+        </span>
+      </span>
+    }
+  </tabs.Tabs>
+}
+
+// Where a player can go from an opened case.
+pub view Onward() {
+  live next = Level.all.get(Int(session.level) + 1)
+
+  <div class="onward">
+    if @next is some(harder) {
+      <button class="primary" on.click={session.go_to(harder)}>"On to the {harder.title}"</button>
+    }
+    <button class.primary={@next is none} on.click={session.deal_another()}>
+      "Another {session.level.title}"
+    </button>
+  </div>
+}

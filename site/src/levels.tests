@@ -1,0 +1,91 @@
+import test_tabs { BrowserTab, css, open_tab, wait }
+import ./player { build, crank, dials, go_to, lane_ratios, lane_wheels, notes }
+
+with test_tabs
+
+fn title(tab: BrowserTab) -> Text { tab.texts(css(".nameplate")).join("") }
+
+fn stars(tab: BrowserTab) -> Int { tab.count(css(".stars .won")) }
+
+test "a reload keeps the level, the notebook and the bench" {
+  tab = open_tab("/")
+  go_to(tab, :hill_climb)
+
+  // This box begins with 40:30 and 28:35, and has 36 marks.
+  crank(tab, 1)
+  build(tab, "28:21 25:12:20", level: :hill_climb)
+  tab.reload()
+  expect title(tab) == "Hill Climb · No. 1" and lane_ratios(tab) == "−4/3 5/4 ? ?"
+  expect notes(tab) == ["1 | 1A | 1 | 24 yours too | 2"]
+}
+
+test "each level keeps its own game" {
+  tab = open_tab("/")
+  build(tab, "30:20")
+  go_to(tab, :grand_tour)
+  expect lane_ratios(tab) == "? ? ? ? ? ? ?"
+  tab.click("Front lever 3")
+  tab.click("Lane C idler")
+  go_to(tab, :club_run)
+  expect lane_ratios(tab) == "−3/2 ? ? ?" and tab.is_checked("Front lever 1")
+  expect tab.texts(css(".prompt b")) == ["Lane 1 driver:"]
+}
+
+test "leaving a level while the crank turns notes the run in neither" {
+  tab = open_tab("/")
+  tab.click("Turn the crank")
+  wait(200ms)
+  go_to(tab, :classic)
+  wait(2s)
+  expect notes(tab).is_empty() and dials(tab) == ["0 of 24", "0 of 24"]
+  go_to(tab, :club_run)
+  expect notes(tab).is_empty()
+}
+
+test "other wheels with the same ratios win, and the builder's are shown" {
+  tab = open_tab("/")
+  go_to(tab, :hill_climb)
+  build(tab, "40:30 35:15:28 20:25 24:16:12", level: :hill_climb)
+  tab.click("Try the lock")
+  expect stars(tab) == 3 and lane_wheels(tab, "2") == "25:16:20"
+  expect tab.is_visible("In 2B, the road wheel goes forward at 5/2 of the crank's speed.")
+  tab.click("Front lever 1")
+  expect tab.is_visible("In 1B, the road wheel goes backward at 8/3 of the crank's speed.")
+  tab.click("Yours")
+  expect lane_wheels(tab, "2") == "35:15:28"
+}
+
+test "another box starts afresh, and the best stars are kept" {
+  tab = open_tab("/")
+  build(tab, "16:24 15:12 30:18 20:32")
+  tab.click("Try the lock")
+  expect stars(tab) == 3
+  tab.click("Another Club Run")
+  expect title(tab) == "Club Run · No. 2" and lane_ratios(tab) == "? ? ? ?"
+  tab.click("Give up")
+  tab.click("Force it open")
+  tab.reload()
+  expect stars(tab) == 3 and tab.is_visible("You force the case open.")
+  tab.click("On to the Hill Climb")
+  expect title(tab) == "Hill Climb · No. 1"
+}
+
+test "two tabs work on one bench without losing each other's moves" {
+  (first, second) = (open_tab("/"), open_tab("/"))
+  first.click("Turn the crank")
+  build(second, "- 15:12")
+  build(first, "16:24")
+  wait(2s)
+  expect lane_ratios(first) == "−2/3 −5/4 ? ?" and lane_ratios(second) == "−2/3 −5/4 ? ?"
+  expect notes(second) == ["1 | 1A | 1 | 20 yours too | 7"]
+}
+
+test "a save that claims a win it hasn't earned is ignored" {
+  tab = open_tab("/")
+  build(tab, "30:20")
+  saved = tab.stored(:local, "gearbox") else ""
+  expect saved.contains(`"sealed"`)
+  tab.store(:local, "gearbox", saved.replace(`"sealed"`, `"solved"`))
+  tab.reload()
+  expect lane_ratios(tab) == "? ? ? ?" and tab.is_visible("Try the lock")
+}
