@@ -1,5 +1,6 @@
 import widgets/dialog
 import widgets/tabs
+import widgets/toasts
 import ./bench { Bench }
 import ./bicycle { Bicycle }
 import ./case { SealedCase }
@@ -28,5 +29,6 @@ view Page() {
       </main>
     </tabs.Panel>
     <dialog.ConfirmDialog/>
+    <toasts.ToastList/>
   </div>
 }

@@ -1,4 +1,4 @@
-.bench { border-radius: 14px; box-shadow: 0 10px 28px #0008 }
+.bench { user-select: none; border-radius: 14px; box-shadow: 0 10px 28px #0008 }
 
 .board {
   --rule: #ffffff0b;
@@ -31,6 +31,7 @@
 .peg.idler.vacant { z-index: 1; border: 1px dashed #8fb2c9; background: #0d1820; font-size: 1rem }
 .peg:hover { box-shadow: 0 0 0 2px #ffffff70 }
 .peg[aria-pressed="true"] { color: #fff; box-shadow: 0 0 0 2px #7fe3ff, 0 0 16px 2px #7fe3ff80 }
+.peg.target { box-shadow: 0 0 0 3px var(--brass-light), 0 0 20px 4px var(--brass) }
 
 .tray {
   display: grid;
@@ -45,7 +46,7 @@
 .prompt b { color: #a8ecff }
 
 .wheels {
-  --tray-scale: 0.5;
+  --pixels-per-tooth: 1.6;
   display: flex;
   flex-wrap: wrap;
   align-items: center;
@@ -57,14 +58,14 @@
   box-shadow: inset 0 2px 8px #000a;
 }
 
-.wheels.crowded { --tray-scale: 0.27; column-gap: 2px }
+.wheels.crowded { --pixels-per-tooth: 0.86; column-gap: 2px }
 
 .spare { display: grid; place-items: center; width: auto; min-width: 32px; min-height: 36px; padding: 0; border-radius: 50%; background: none; cursor: pointer }
-.spare > * { grid-area: 1 / 1 }
-.spare svg { height: auto; transition: rotate 0.5s, opacity 0.2s }
+.spare > :global(*) { grid-area: 1 / 1 }
+.spare :global(svg) { height: auto; transition: rotate 0.5s, opacity 0.2s }
 .spare :global(.cap), .spare :global(text) { display: none }
-.spare:hover:enabled svg { rotate: 40deg }
+.spare:hover :global(svg) { rotate: 40deg }
 .spare span { z-index: 1; width: 21px; border-radius: 50%; color: var(--ink); background: var(--paper); font: 700 14px/21px var(--font-heading); text-align: center }
-.spare[aria-pressed="true"] svg { opacity: 0.15 }
+.spare[aria-pressed="true"] :global(svg) { opacity: 0.15 }
 .spare[aria-pressed="true"] span { color: #b9a382; background: #1f140b }
-.spare:disabled { opacity: 0.3; cursor: not-allowed }
+.spare.unsuited { opacity: 0.45; filter: grayscale(1) }

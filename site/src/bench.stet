@@ -1,9 +1,10 @@
 // The bench, where the player fits wheels from the tray into a train.
+import ./carry { HeldWheel, carrier }
 import ./layout { Layout, Pose }
 import ./lock { Lock }
 import ./session
-import ./train { Peg, Role, Teeth }
-import ./wheel { Wheel }
+import ./train { Peg, Teeth }
+import ./wheel { WheelPicture }
 import ./works { Works }
 
 live built = session.current.built
@@ -11,21 +12,25 @@ live plan = Layout { level: session.box.level, built: @built }
 live pose = Pose {}.cranked(session.box.level, @built, session.levers, session.crank_turns)
 
 pub view Bench() {
-  <section class="bench" aria-label="The bench">
-    <div class="board">
+  live hand = carrier(@plan)
+
+  // Once a finger has lifted a wheel, it mustn't scroll the page too.
+  <section
+    class="bench"
+    aria-label="The bench"
+    on.touchmove={if @hand.held is not none { event.prevent_default() }}
+  >
+    <div class="board" id="board">
       <Works plan={@plan} pose={@pose} setting={session.levers} label="Your train"/>
-      for lane in session.box.level.lanes() key lane {
-        for role in Role.all if Peg { lane, role }.is_in(session.box.level) {
-          <PegButton peg={Peg { lane, role }}/>
-        }
-      }
+      for peg in train.pegs(session.box.level) key peg { <PegButton peg={peg} hand={@hand}/> }
     </div>
-    <Tray/>
+    <Tray hand={@hand}/>
+    <HeldWheel hand={@hand}/>
   </section>
 }
 
 // A button that lies over a peg in the drawing, and is as large as the peg's wheel.
-view PegButton(peg: Peg) {
+view PegButton(peg: Peg, hand: carrier) {
   live place = @plan.peg_place(peg)
   live size = @plan.size()
   live fitted = @built.wheels.get(peg)
@@ -33,6 +38,7 @@ view PegButton(peg: Peg) {
   <button
     class="peg plain"
     class.vacant={@fitted is none}
+    class.target={hand.is_over(peg)}
     class.idler={peg.role == :idler}
     style.left="{100.0 * @place.x / @size.x}%"
     style.top="{100.0 * @place.y / @size.y}%"
@@ -41,6 +47,7 @@ view PegButton(peg: Peg) {
     aria-description={@fitted.map(teeth => "{teeth} teeth") else "empty"}
     aria-pressed={peg == session.chosen_peg}
     on.click={session.choose(peg)}
+    on.pointerdown={if @fitted is some(teeth) { hand.begin(teeth, event) }}
     on.keydown={if event.key is "Delete" | "Backspace" { session.remove(peg) }}
   >
     if @fitted is none {
@@ -49,7 +56,7 @@ view PegButton(peg: Peg) {
   </button>
 }
 
-view Tray() {
+view Tray(hand: carrier) {
   live peg = session.chosen_peg
 
   <div class="tray">
@@ -58,9 +65,9 @@ view Tray() {
       if @peg.role == :idler {
         "a wheel of up to {train.largest_idler} teeth reverses the lane."
       } else {
-        "pick a wheel for it."
+        "pick a wheel for it, or drag one to any peg."
       }
-      " Pick one again to put it back."
+      " Pick a faded wheel to take it off."
     </p>
     <div
       class="wheels"
@@ -68,30 +75,24 @@ view Tray() {
       role="group"
       aria-label="The tray"
     >
-      for teeth in session.box.tray { <TrayWheel teeth={teeth}/> }
+      for teeth in session.box.tray { <TrayWheel teeth={teeth} hand={hand}/> }
     </div>
     <Lock/>
   </div>
 }
 
-view TrayWheel(teeth: Teeth) {
-  live reach = F64(teeth) * layout.radius_per_tooth + 4.0
+view TrayWheel(teeth: Teeth, hand: carrier) {
   live holder = @built.peg_of(teeth)
 
   <button
     class="spare plain"
+    class.unsuited={@holder is none and not session.chosen_peg.takes(teeth)}
     aria-label="{teeth} teeth"
     aria-pressed={@holder is not none}
-    disabled={@holder is none and not session.chosen_peg.takes(teeth)}
-    on.click={session.pick(teeth)}
+    on.click={if not hand.ends_a_drag(event) { session.pick(teeth) }}
+    on.pointerdown={hand.begin(teeth, event)}
   >
-    <svg
-      viewBox="{-@reach} {-@reach} {2.0 * @reach} {2.0 * @reach}"
-      style.width="calc({2.0 * @reach}px * var(--tray-scale) + 14px)"
-      aria-hidden="true"
-    >
-      <Wheel teeth={teeth}/>
-    </svg>
+    <WheelPicture teeth={teeth} style.width="calc({teeth}px * var(--pixels-per-tooth) + 16px)"/>
     <span>"{teeth}"</span>
   </button>
 }

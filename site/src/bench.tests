@@ -1,5 +1,5 @@
 import test_tabs { css, open_tab }
-import ./player { build, crank, lane_ratios, lane_wheels }
+import ./player { build, crank, go_to, lane_ratios, lane_wheels }
 
 with test_tabs
 
@@ -42,4 +42,17 @@ test "the player's train turns with the crank" {
   expect tab.attribute(css(`[data-shaft="crank"] .pointer`), "transform") == "rotate(90.00)"
   expect tab.attribute(css(`[data-shaft="middle"] .pointer`), "transform") == "rotate(225.00)"
   expect tab.attribute(css(`[data-shaft="road"] .pointer`), "transform") == "rotate(45.00)"
+}
+
+test "an idler reverses its lane, and has to be small" {
+  tab = open_tab("/")
+  expect not tab.is_visible("Lane 1 idler")
+  go_to(tab, :hill_climb)
+  build(tab, "30:20", level: :hill_climb)
+  tab.click("Lane 1 idler")
+  tab.click("21 teeth")
+  expect tab.is_visible("That wheel is too large. An idler has at most 18 teeth.")
+  expect lane_ratios(tab) == "−3/2 ? ? ?"
+  tab.click("16 teeth")
+  expect lane_wheels(tab, "1") == "30:16:20" and lane_ratios(tab) == "3/2 ? ? ?"
 }

@@ -68,6 +68,20 @@ pub fn Layout.radius(self, peg: Peg) -> F64 {
   if peg.role == :idler { 0.0 } else { empty_radius }
 }
 
+pub fn Layout.contains(self, point: Point) -> Bool {
+  0.0 <= point.x <= @size().x and 0.0 <= point.y <= @size().y
+}
+
+// The peg that a wheel dropped here is meant for. A near miss will do.
+pub fn Layout.peg_at(self, point: Point) -> Peg? {
+  nearest = try train.pegs(@level).min_by(peg => @clearance(peg, point))
+  if @clearance(nearest, point) < 16.0 { nearest } else { none }
+}
+
+fn Layout.clearance(self, peg: Peg, point: Point) -> F64 {
+  (point - @peg_place(peg)).length() - max(@radius(peg), 16.0)
+}
+
 fn Layout.orient(self, point: Point) -> Point {
   if @is_upright { Point { x: point.y, y: point.x } } else { point }
 }

@@ -1,5 +1,6 @@
 // The game that's being played, and the state of the case's controls.
 import storage
+import widgets/toasts
 import ./dial { Notches, notches_per_turn }
 import ./game { Game, Stars }
 import ./level { Lane, Level, Setting }
@@ -93,6 +94,14 @@ pub fn pick(wheel: Teeth) {
 }
 
 pub fn fit(peg: Peg, wheel: Teeth) {
+  if not peg.takes(wheel) {
+    toasts.show(
+      "That wheel is too large. An idler has at most {train.largest_idler} teeth.",
+      kind: :warning,
+    )
+    return
+  }
+
   play(it => it.fit(peg, wheel))
   follower = Peg { ..peg, role: :follower }
   choose(

@@ -27,6 +27,12 @@ pub fn Peg.is_in(self, level: Level) -> Bool {
   level.has_lane(@lane) and (@role != :idler or level.idlers > 0)
 }
 
+pub fn pegs(level: Level) -> List<Peg> {
+  level.lanes()
+    .flat_map(lane => Role.all.map(role => Peg { lane, role }))
+    .filter(peg => peg.is_in(level))
+}
+
 pub type Train { pub readonly wheels: Map<Peg, Teeth> }
   // No wheel is on two pegs, or on a peg that it's too large for.
   // allow(slow-guard): there are only 21 pegs.

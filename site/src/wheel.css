@@ -7,3 +7,4 @@ path { fill: var(--metal); fill-rule: evenodd; stroke: var(--edge); stroke-width
 .groove { fill: none; stroke: var(--edge); stroke-width: 0.8; opacity: 0.55 }
 .cap { fill: var(--paper); stroke: var(--edge) }
 text { fill: var(--ink); font: 700 15px var(--font-heading); text-anchor: middle; dominant-baseline: central }
+svg { display: block; max-width: none }

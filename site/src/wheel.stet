@@ -56,3 +56,12 @@ pub view Wheel(teeth: Teeth, angle: F64 = 0.0) {
     <text>"{teeth}"</text>
   </g>
 }
+
+// A wheel by itself, outside any larger drawing.
+pub view WheelPicture(teeth: Teeth, ...svg) {
+  live reach = F64(teeth) * radius_per_tooth + 4.0
+
+  <svg viewBox="{-@reach} {-@reach} {2.0 * @reach} {2.0 * @reach}" aria-hidden="true" ...>
+    <Wheel teeth={teeth}/>
+  </svg>
+}

@@ -1,0 +1,68 @@
+import test_tabs { BrowserTab, css, open_blank_tab, open_tab, wait }
+import ./player { build, go_to, lane_ratios, lane_wheels }
+
+with test_tabs
+
+fn wide_tab() -> BrowserTab {
+  tab = open_tab("/")
+  tab.resize(1366, 800)
+  tab
+}
+
+test "a wheel is dragged to a peg, exchanged with another, and dragged off the board" {
+  tab = wide_tab()
+  tab.drag("30 teeth", "Lane B driver")
+  tab.drag("20 teeth", "Lane B follower")
+  expect lane_ratios(tab) == "? ? ? −3/2" and tab.count(css(".mounted")) == 2
+  tab.drag("Lane B driver", "Lane B follower")
+  expect lane_wheels(tab, "B") == "20:30"
+  tab.drag("Lane B driver", css(".prompt"))
+  expect lane_wheels(tab, "B") == "30" and tab.count(css(".held")) == 0
+}
+
+test "a drag that's escaped from, or that ends nowhere, changes nothing" {
+  tab = wide_tab()
+  build(tab, "30:20")
+  tab.hover("Lane 1 driver")
+  tab.pointer_down()
+  tab.hover("Lane A driver")
+  expect tab.count(css(".held")) == 1 and tab.count(css(".peg.target")) == 1
+  tab.press("escape")
+  tab.pointer_up()
+  expect lane_ratios(tab) == "−3/2 ? ? ?" and tab.count(css(".held, .peg.target")) == 0
+
+  tab.drag("Lane 1 driver", css(`[data-shaft="middle"] .pin`))
+  tab.hover("36 teeth")
+  tab.pointer_down()
+  tab.hover(css(".prompt"))
+  tab.hover("36 teeth")
+  tab.pointer_up()
+  expect lane_wheels(tab, "1") == "30:20" and tab.count(css(".mounted")) == 2
+
+  tab.press_in("12 teeth", "enter")
+  expect lane_wheels(tab, "1") == "30:12"
+  tab.click("36 teeth")
+  expect lane_wheels(tab, "1") == "30:36"
+}
+
+test "only a small wheel can be dropped on an idler's peg" {
+  tab = wide_tab()
+  go_to(tab, :hill_climb)
+  build(tab, "36:40", level: :hill_climb)
+  tab.drag("20 teeth", "Lane 1 idler")
+  expect lane_wheels(tab, "1") == "36:40"
+  tab.drag("12 teeth", "Lane 1 idler")
+  expect lane_wheels(tab, "1") == "36:12:40"
+}
+
+test "a finger lifts a wheel by resting on it" {
+  tab = open_blank_tab()
+  tab.add_touch_screen()
+  tab.resize(1366, 800)
+  tab.visit("/")
+  tab.finger_down("24 teeth", 20.0, 20.0)
+  wait(1s)
+  tab.finger_move("Lane 2 follower", 30.0, 30.0)
+  tab.finger_up()
+  expect lane_wheels(tab, "2") == "24" and tab.count(css(".mounted")) == 1
+}
