@@ -1,5 +1,6 @@
 // The bench, where the player fits wheels from the tray into a train.
 import ./carry { HeldWheel, carrier }
+import ./crank
 import ./layout { Layout, Pose }
 import ./lock { Lock }
 import ./session
@@ -9,7 +10,7 @@ import ./works { Works }
 
 live built = session.current.built
 live plan = Layout { level: session.box.level, built: @built }
-live pose = Pose {}.cranked(session.box.level, @built, session.levers, session.crank_turns)
+live pose = Pose {}.cranked(session.box.level, @built, session.levers, crank.turns)
 
 pub view Bench() {
   live hand = carrier(@plan)

@@ -2,7 +2,9 @@
 .instruments { display: grid; grid-template-columns: repeat(3, 1fr); gap: 10px }
 .levers { display: flex; justify-content: space-evenly; gap: 8px }
 
-figure { margin: 0 }
+figure { margin: 0; user-select: none }
+.handle { cursor: grab; touch-action: none }
+.handle:active { cursor: grabbing }
 figcaption { margin-top: 4px; color: #c5dcd1; font-size: 0.8rem; text-align: center }
 figcaption b { display: block; color: #fff; font: 600 1.2rem/1.2 var(--font-heading); white-space: nowrap }
 

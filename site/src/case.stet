@@ -1,5 +1,7 @@
 // The sealed case, with the controls for making a run.
+import ./crank
 import ./dial { Notches, most_turns, notches_per_turn, turns_text }
+import ./geometry { Point }
 import ./instruments { CrankArm, DialFace, Lever }
 import ./level { Dial }
 import ./session
@@ -19,18 +21,18 @@ pub view SealedCase() {
   <section class="case enamel" aria-label="The sealed case">
     <h2 class="nameplate">{session.box_title}</h2>
     <div class="instruments">
-      <Crank amount={@amount}/>
+      <Crank amount={@amount} on.wound={choose(value)}/>
       for which in Dial.all {
         <DialFace
           title={which.title}
           marks={session.box.level.marks}
-          mark={if session.shown_run is some(run) { session.box.reading(run, which) } else { 0 }}
-          is_shut={session.turn_crank.running}
+          mark={if crank.shown_run is some(run) { session.box.reading(run, which) } else { 0 }}
+          is_shut={crank.is_moving}
         />
       }
     </div>
     <Levers/>
-    <form on.submit={if @amount is some(notches) { session.turn_crank(notches) }}>
+    <form on.submit={if @amount is some(notches) { crank.turn(notches) }}>
       <div class="quick" role="group" aria-label="Common amounts">
         for notches in quick_amounts {
           <button
@@ -64,13 +66,37 @@ pub view SealedCase() {
   </section>
 }
 
-view Crank(amount: Notches?) {
+// The crank can be wound round by hand, as well as by the button.
+view Crank(amount: Notches?, on.wound: Notches) {
+  var grip = 0.0
+  live caption =
+    (crank.wound_notches else amount).map(notches => dial.amount_text(notches)) else "–"
+
+  fn follow(event: PointerEvent) {
+    angle = angle_of(event)
+    crank.wind((angle - @grip + 0.5).floor_mod(1.0) - 0.5)
+    @grip = angle
+  }
+
   <figure>
-    <CrankArm turns={session.crank_turns}/>
-    <figcaption>
-      "Crank" <b>{amount.map(notches => dial.amount_text(notches)) else "–"}</b>
-    </figcaption>
+    <div
+      class="handle"
+      on.pointerdown={
+        @grip = angle_of(event)
+        if event.button == 0 { crank.grab() }
+      }
+      on.pointermove={follow(event)}
+      on.pointerup={if crank.release() is some(notches) { on.wound(notches) }}
+      on.pointercancel={crank.slip()}
+    >
+      <CrankArm turns={crank.turns}/>
+    </div>
+    <figcaption>"Crank" <b>{@caption}</b></figcaption>
   </figure>
+}
+
+fn angle_of(event: PointerEvent) -> F64 {
+  Point { x: event.x - event.width / 2.0, y: event.y - event.height / 2.0 }.angle()
 }
 
 pub view Levers() {

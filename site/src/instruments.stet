@@ -61,8 +61,8 @@ pub view DialFace(title: Str, marks: Marks, mark: Int, is_shut: Bool) {
   </figure>
 }
 
-pub view CrankArm(turns: F64, ...svg) {
-  <svg class="crank" viewBox="-64 -64 128 128" aria-hidden="true" ...>
+pub view CrankArm(turns: F64) {
+  <svg class="crank" viewBox="-64 -64 128 128" aria-hidden="true">
     <circle class="well" r="60"/>
     <path class="notches" d={ticks(12, 52.0, 58.0)}/>
     <g class="arm" transform={rotation(turns)}>

@@ -2,6 +2,7 @@
 import icons { Icon }
 import ./bicycle { Bicycle }
 import ./case { Levers }
+import ./crank
 import ./fraction { Fraction }
 import ./layout { Layout, Pose }
 import ./levels { Onward }
@@ -12,7 +13,7 @@ const crank_turns_per_second = 0.22
 
 pub view OpenedCase() {
   var pose = Pose {}
-  var is_paused = session.prefers_stillness()
+  var is_paused = crank.prefers_stillness()
   var shows_own = false
   live level = session.box.level
   live shown = if @shows_own { session.current.built } else { session.box.secret }

@@ -1,7 +1,7 @@
 // The game that's being played, and the state of the case's controls.
 import storage
 import widgets/toasts
-import ./dial { Notches, notches_per_turn }
+import ./crank
 import ./game { Game, Stars }
 import ./level { Lane, Level, Setting }
 import ./progress { Progress }
@@ -24,26 +24,15 @@ pub var levers = Setting {}
 // The peg that the next wheel from the tray goes on.
 pub var chosen_peg = first_peg
 
-var last_run: Run? = none
+var latest: Run? = none
 
-// How much of the last run has been played out, from 0 to 1.
-var played_out = 1.0
-
-// The run that the dials are showing. They're at zero once the levers have moved on.
-pub live shown_run: Run? = if not turn_crank.running
-    and @last_run is some(run)
+// The run that was made last, for as long as the levers are where they were.
+pub live last_run: Run? = if @latest is some(run)
     and run.setting == @levers
     and @current.runs.has(run) {
   run
 } else {
   none
-}
-
-// How far the crank has gone from zero, in turns.
-pub live crank_turns = if @last_run is some(run) and run.setting == @levers {
-  @played_out * F64(run.notches) / F64(notches_per_turn)
-} else {
-  0.0
 }
 
 pub fn best_stars(at: Level) -> Stars { @saved.value.stars(at) }
@@ -68,10 +57,9 @@ pub fn deal_another() {
   play(it => it = Game(it.box.level, it.serial + 1))
 }
 
-// A run that's under way is dropped, so that it isn't noted against another box.
 fn reset_controls() {
-  turn_crank.stop()
-  @last_run = none
+  crank.halt()
+  @latest = none
   @levers = Setting {}
   @chosen_peg = first_peg
 }
@@ -119,25 +107,7 @@ pub fn try_lock() {
 
 pub fn force_open() { play(it => it.force_open()) }
 
-pub fn prefers_stillness() -> Bool { Window.matches_media("(prefers-reduced-motion: reduce)") }
-
-pub action turn_crank(notches: Notches) {
-  skip if running
-
-  run = Run { setting: @levers, notches }
-  @last_run = run
-  @played_out = 0.0
-  if not prefers_stillness() { await play_out(notches) }
-  @played_out = 1.0
+pub fn record(run: Run) {
+  @latest = run
   play(it => it.record(run))
-}
-
-// A long run takes a little longer to watch than a short one, and each eases in and out.
-fn play_out(notches: Notches) {
-  milliseconds = 600.0 + 200.0 * F64(notches).ln()
-  start = await Window.next_frame()
-  while @played_out < 1.0 {
-    part = min((await Window.next_frame() - start) / milliseconds, 1.0)
-    @played_out = part * part * (3.0 - 2.0 * part)
-  }
 }

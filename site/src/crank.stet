@@ -1,0 +1,80 @@
+// The crank's motion, whether it's turned by the button or wound by hand.
+import ./dial { Notches, most_turns, notches_per_turn }
+import ./puzzle { Run }
+import ./session
+
+type Motion = resting | turning(turns: F64) | winding(turns: F64)
+
+var motion = Motion.resting
+
+pub live is_moving = @motion != :resting
+
+// The run that the dials are showing, if they aren't at zero or covered.
+pub live shown_run: Run? = if @is_moving { none } else { session.last_run }
+
+// How far the crank has gone from zero.
+pub live turns = match @motion {
+  :turning(so_far) | :winding(so_far) => so_far
+  :resting => F64(@shown_run?.notches else 0) / F64(notches_per_turn)
+}
+
+// The notch that a hand has wound the crank to, while it's holding it.
+pub live wound_notches: Int? = if @motion is :winding(so_far) {
+  (so_far * F64(notches_per_turn)).round().to_int_clamped()
+} else {
+  none
+}
+
+pub action turn(notches: Notches) {
+  skip if running
+
+  run = Run { setting: session.levers, notches }
+  if not prefers_stillness() { await play_out(notches) }
+  @motion = :resting
+  session.record(run)
+}
+
+pub fn prefers_stillness() -> Bool { Window.matches_media("(prefers-reduced-motion: reduce)") }
+
+// A long run takes a little longer to watch than a short one, and each eases in and out.
+fn play_out(notches: Notches) {
+  milliseconds = 600.0 + 200.0 * F64(notches).ln()
+  @motion = :turning(0.0)
+  start = await Window.next_frame()
+  loop {
+    part = (await Window.next_frame() - start) / milliseconds
+    if part >= 1.0 { return }
+    @motion = :turning(part * part * (3.0 - 2.0 * part) * F64(notches) / F64(notches_per_turn))
+  }
+}
+
+pub fn grab() {
+  if not @is_moving { @motion = :winding(0.0) }
+}
+
+// The crank can be wound back toward zero, but not past it.
+pub fn wind(by: F64) {
+  if @motion is :winding(so_far) {
+    @motion = :winding((so_far + by).clamp(0.0, F64(most_turns)))
+  }
+}
+
+// Lets go of the crank, which makes a run unless it's still at zero.
+pub fn release() -> Notches? {
+  wound = try @wound_notches
+  @motion = :resting
+  notches = try Notches.of(wound)
+  session.record(Run { setting: session.levers, notches })
+  notches
+}
+
+// Lets go of the crank without making a run.
+pub fn slip() {
+  if @motion is :winding(_) { @motion = :resting }
+}
+
+// Drops any run that's under way, so that it isn't noted against another box.
+pub fn halt() {
+  turn.stop()
+  @motion = :resting
+}

@@ -1,0 +1,46 @@
+import test_tabs { BrowserTab, css, open_tab, wait }
+import ./geometry { polar }
+import ./player { dials, notes }
+
+with test_tabs
+
+// Moves the pointer to each of these positions round the crank, which are in twelfths of a turn.
+fn sweep(tab: BrowserTab, twelfths: [Int]) {
+  box = tab.bounding_box(css(".handle"))
+  for notch in twelfths {
+    offset = polar(40.0, F64(notch) / 12.0)
+    tab.point_at(css(".handle"), box.width / 2.0 + offset.x, box.height / 2.0 + offset.y)
+  }
+}
+
+test "winding the crank by hand makes a run when it's let go" {
+  tab = open_tab("/")
+  sweep(tab, [2])
+  tab.pointer_down()
+  sweep(tab, [5, 8, 11, 14, 18, 17])
+  expect tab.is_visible("1 1/4 turns") and dials(tab) == ["…", "…"] and notes(tab).is_empty()
+  tab.pointer_up()
+  expect notes(tab) == ["1 | 1A | 1 1/4 | 10 | 23"] and dials(tab) == ["10 of 60", "23 of 60"]
+  expect tab.is_visible("1 1/4 turns")
+}
+
+test "a click on the crank, or winding it backward, makes no run" {
+  tab = open_tab("/")
+  tab.click(css(".handle"))
+  sweep(tab, [0])
+  tab.pointer_down()
+  sweep(tab, [-2, -4])
+  tab.pointer_up()
+  expect notes(tab).is_empty() and dials(tab) == ["0 of 60", "0 of 60"]
+}
+
+test "the crank can't be grabbed while it's turning" {
+  tab = open_tab("/")
+  tab.click("Turn the crank")
+  sweep(tab, [0])
+  tab.pointer_down()
+  sweep(tab, [3])
+  tab.pointer_up()
+  wait(1500ms)
+  expect notes(tab) == ["1 | 1A | 1 | 20 | 7"]
+}
