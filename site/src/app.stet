@@ -1,10 +1,12 @@
 import widgets/dialog
 import widgets/tabs
 import widgets/toasts
+import ./advice { advice }
 import ./bench { Bench }
 import ./bicycle { Bicycle }
 import ./case { SealedCase }
 import ./chart { Chart }
+import ./help { Help }
 import ./instruments { Metals }
 import ./levels { LevelTabs }
 import ./notebook { Notebook }
@@ -16,11 +18,13 @@ view Page() {
     <Metals/>
     <header>
       <h1><Bicycle class="emblem"/>"The Sealed Bicycle Gearbox"</h1>
+      <Help/>
       <LevelTabs/>
     </header>
     <tabs.Panel id="levels">
       <main key={session.box_title}>
         if session.current.is_sealed() {
+          <p class="advice" role="status">{advice(session.current, session.levers)}</p>
           <div class="side"><SealedCase/><Chart/></div>
           <div class="side"><Bench/><Notebook/></div>
         } else {

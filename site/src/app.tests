@@ -1,6 +1,6 @@
 // The first box is 16:24 and 15:12 at the front, and 30:18 and 20:32 at the rear, on 60 marks.
-import test_tabs { css, open_tab, role, wait }
-import ./player { crank, dials }
+import test_tabs { BrowserTab, css, open_tab, role, wait }
+import ./player { build, crank, dials }
 
 with test_tabs
 
@@ -46,4 +46,46 @@ test "an amount that the crank can't make is refused, with a reason" {
   expect tab.has_text(role(:alert), "from 1/12 of a turn to 100 turns")
   tab.click("1/4")
   expect not tab.is_disabled("Turn the crank") and tab.is_visible("1/4 turn")
+}
+
+fn advises(tab: BrowserTab, words: Str) -> Bool { tab.has_text(css(".advice"), words) }
+
+test "following the advice solves the first box within par" {
+  tab = open_tab("/")
+  expect advises(tab, "Turn the crank, read the dials")
+  crank(tab, 1)
+  expect advises(tab, "A smaller turn will show which")
+  crank(tab, 0, twelfths: 1)
+  expect advises(tab, "Fit lane 1 to match the middle dial")
+  build(tab, "16:24")
+  expect advises(tab, "The chart says what lane A has to be")
+  expect tab.texts(css(".remainder b")) == ["−1.688 to −1.662"]
+  build(tab, "- - 30:18")
+  expect advises(tab, "Move both levers")
+
+  tab.click("Front lever 2")
+  tab.click("Rear lever B")
+  expect advises(tab, "no readings at 2B")
+  crank(tab, 0, twelfths: 1)
+  expect advises(tab, "Try a whole turn or two")
+  crank(tab, 2)
+  build(tab, "- 15:12 - 20:32")
+  expect advises(tab, "try the lock")
+  tab.click("Try the lock")
+  expect tab.count(css(".awards .won")) == 3
+}
+
+test "the rules open and close" {
+  tab = open_tab("/")
+  tab.click("How to play")
+  expect tab.has_text(role(:dialog), "less than 5 times as fast as the crank")
+  tab.click("Back to the bench")
+  expect not tab.is_visible(role(:dialog))
+}
+
+test "no run of clicks, typing and reloads makes the page panic" {
+  set_time_limit(120s)
+  tab = open_tab("/")
+  tab.set_frame_rate(4)
+  tab.run_random_steps(150)
 }

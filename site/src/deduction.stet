@@ -14,6 +14,8 @@ pub fn Band.holds(self, ratio: Fraction) -> Bool {
   not ratio.is_below(@low) and ratio.is_below(@high)
 }
 
+pub fn Band.width(self) -> F64 { @high.to_float() - @low.to_float() }
+
 fn Band.overlap(self, other: Band) -> Band? {
   low = if @low.is_below(other.low) { other.low } else { @low }
   high = if @high.is_below(other.high) { @high } else { other.high }
@@ -77,8 +79,7 @@ pub fn Band.divided_by(self, factor: Fraction) -> Band {
 // Writes a band as in "−0.675 to −0.658". Its ends are rounded outward, so that the words never
 // rule out a ratio that fits.
 pub fn Band.to_text(self) -> Text {
-  width = @high.to_float() - @low.to_float()
-  places = if width > 0.1 { 2 } else if width > 0.01 { 3 } else { 4 }
+  places = if @width() > 0.1 { 2 } else if @width() > 0.01 { 3 } else { 4 }
   scale = 10.pow(places)
   low = F64((@low.top * scale).floor_div(@low.bottom)) / F64(scale)
   high = F64((@high.top * scale).ceil_div(@high.bottom)) / F64(scale)

@@ -1,0 +1,57 @@
+// The line of advice above the case. It coaches the first level step by step, and introduces the
+// others.
+import ./deduction { Band, clues, possible }
+import ./game { Game }
+import ./level { Dial, Lane, Setting }
+
+pub fn advice(played: Game, setting: Setting) -> Text {
+  match played.box.level {
+    :club_run => next_step(played, setting)
+    :hill_climb => "Some lanes now hide an idler, a small wheel between the two that makes their ratio positive. Its size doesn't matter."
+    :time_trial => "There's a third front lane, and the wheels come in any size. Build up from small turns to long ones to tell close ratios apart."
+    :classic => "A final drive is always in gear, and has no dial before it. Any wheels will do, so long as each rear lane × final comes out right."
+    :grand_tour => "This is the builder's masterpiece: nine gears, a final drive, and only twelve marks on a dial."
+  }
+}
+
+fn next_step(played: Game, setting: Setting) -> Text {
+  if played.runs.is_empty() {
+    return "An eccentric builder sealed this bicycle's gears in a case. Turn the crank, read the dials, and build a train that matches."
+  }
+
+  if clues(played, setting, :road).is_empty() {
+    return "There are no readings at {setting.label()} yet. Try 1/12 of a turn, and then a longer one."
+  }
+
+  if Dial.all.any(which => bands(played, setting, which).size > 1) {
+    return "The dials don't count full turns, so several ratios fit. A smaller turn will show which is right."
+  }
+
+  if bands(played, setting, :middle).any(band => band.width() > 0.1) {
+    return "A small turn is hard to read closely. Try a whole turn or two, to narrow the gold band on the chart."
+  }
+
+  fitting_step(played, setting)
+}
+
+fn fitting_step(played: Game, setting: Setting) -> Text {
+  (front, rear) = (Lane.front(setting.front), Lane.rear(setting.rear))
+  if not fits(played, setting, :middle) {
+    "Fit lane {front.label()} to match the middle dial. Its ratio is driver ÷ follower, and is negative since the wheels turn opposite ways."
+  } else if not fits(played, setting, :road) {
+    "The road dial turns at lane {front.label()} × lane {rear.label()}. The chart says what lane {rear.label()} has to be."
+  } else if played.built.is_complete(played.box.level) {
+    "Your train fits these readings. If the whole notebook agrees, try the lock."
+  } else {
+    "Your train fits at {setting.label()}. Move both levers, to measure the other two lanes at once."
+  }
+}
+
+fn bands(played: Game, setting: Setting, which: Dial) -> List<Band> {
+  possible(clues(played, setting, which))
+}
+
+fn fits(played: Game, setting: Setting, which: Dial) -> Bool {
+  played.built.ratio(played.box.level, setting, which) is some(ratio)
+    and bands(played, setting, which).any(band => band.holds(ratio))
+}

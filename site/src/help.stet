@@ -1,0 +1,48 @@
+// The rules, for a player who asks for them.
+import icons { Icon }
+import widgets/dialog
+import ./bicycle { Bicycle }
+import ./puzzle { top_speed }
+
+pub view Help() {
+  var is_open = false
+
+  <button
+    class="ghost icon"
+    aria-label="How to play"
+    title="How to play"
+    on.click={@is_open = true}
+  >
+    <Icon name={icons.circle_question_mark}/>
+  </button>
+  if @is_open {
+    <dialog.Dialog class="help" aria-label="The rules" on.close={@is_open = false}>
+      <Bicycle class="picture"/>
+      <h2 tabindex="-1" autofocus>"How to play"</h2>
+      <Rules/>
+      <button class="primary" on.click={@is_open = false}>"Back to the bench"</button>
+    </dialog.Dialog>
+  }
+}
+
+view Rules() {
+  <ol>
+    <li>
+      <b>"Measure. "</b>
+      "Set the levers and turn the crank, by the button or by dragging it round. The dials start each run at zero, and show only the nearest mark to where they stop. "
+      "Each turns less than {top_speed} times as fast as the crank, in either direction."
+    </li>
+    <li>
+      <b>"Deduce. "</b>
+      "A small turn is hard to read, and a large one is ambiguous, so use both. On the chart, each run has a row of bars for the ratios that it allows, and gold is where they all agree."
+    </li>
+    <li>
+      <b>"Build. "</b>
+      "The bench is laid out like the inside of the case, and each lever picks one lane. A lane's ratio is its driver's teeth divided by its follower's. It's negative, or counterclockwise, unless there's an idler between them. Ratios multiply along the way."
+    </li>
+    <li>
+      <b>"Try the lock. "</b>
+      "Any train opens it if both dials have the builder's ratio and direction, wherever the levers are. That earns a star. There's another for making no more runs than par, and a third for being right the first time."
+    </li>
+  </ol>
+}
