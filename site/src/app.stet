@@ -25,8 +25,8 @@ view Page() {
       <main key={session.box_title}>
         if session.current.is_sealed() {
           <p class="advice" role="status">{advice(session.current, session.levers)}</p>
-          <div class="side"><SealedCase/><Chart/></div>
-          <div class="side"><Bench/><Notebook/></div>
+          <div class="measuring"><SealedCase/><Chart/></div>
+          <div class="building"><Bench/><Notebook/></div>
         } else {
           <OpenedCase/>
         }

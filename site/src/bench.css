@@ -11,6 +11,8 @@
     radial-gradient(90% 120% at 50% 30%, #1e3a50, #122331);
 }
 
+h2 { position: absolute; top: 10px; left: 16px; color: #a9c5d8; font-size: 1.15rem }
+
 .peg {
   position: absolute;
   display: grid;
@@ -43,6 +45,7 @@
 }
 
 .prompt { color: #e6d5bb; font-size: 0.9rem }
+.reminder { display: none; min-height: 1.3rem }
 .prompt b { color: #a8ecff }
 
 .wheels {
@@ -69,3 +72,12 @@
 .spare[aria-pressed="true"] :global(svg) { opacity: 0.15 }
 .spare[aria-pressed="true"] span { color: #b9a382; background: #1f140b }
 .spare.unsuited { opacity: 0.45; filter: grayscale(1) }
+
+/* An upright train is taller than a phone, so the tray stays in reach at the bottom. */
+@media (max-width: 700px) {
+  .board { max-width: 460px; margin: 0 auto }
+  .tray { position: sticky; z-index: 2; bottom: 0; padding: 8px }
+  .wheels, .wheels.crowded { --pixels-per-tooth: 0.6; gap: 0 3px }
+  .prompt { font-size: 0.8rem }
+  .reminder { display: block }
+}

@@ -1,15 +1,17 @@
 // The bench, where the player fits wheels from the tray into a train.
 import ./carry { HeldWheel, carrier }
+import ./chart { LaneTarget }
 import ./crank
 import ./layout { Layout, Pose }
 import ./lock { Lock }
+import ./screen
 import ./session
 import ./train { Peg, Teeth }
 import ./wheel { WheelPicture }
 import ./works { Works }
 
 live built = session.current.built
-live plan = Layout { level: session.box.level, built: @built }
+live plan = Layout { level: session.box.level, built: @built, is_upright: screen.is_narrow }
 live pose = Pose {}.cranked(session.box.level, @built, session.levers, crank.turns)
 
 pub view Bench() {
@@ -22,6 +24,7 @@ pub view Bench() {
     on.touchmove={if @hand.held is not none { event.prevent_default() }}
   >
     <div class="board" id="board">
+      <h2>"Your train"</h2>
       <Works plan={@plan} pose={@pose} setting={session.levers} label="Your train"/>
       for peg in train.pegs(session.box.level) key peg { <PegButton peg={peg} hand={@hand}/> }
     </div>
@@ -66,10 +69,11 @@ view Tray(hand: carrier) {
       if @peg.role == :idler {
         "a wheel of up to {train.largest_idler} teeth reverses the lane."
       } else {
-        "pick a wheel for it, or drag one to any peg."
+        "pick or drag a wheel."
       }
-      " Pick a faded wheel to take it off."
+      " Pick a faded one to take it off."
     </p>
+    <div class="reminder"><LaneTarget lane={@peg.lane}/></div>
     <div
       class="wheels"
       class.crowded={session.box.tray.size > 12}

@@ -31,7 +31,7 @@ test "choosing a peg moves the lever to its lane" {
   tab = open_tab("/")
   tab.click("Lane B follower")
   expect tab.is_checked("Rear lever B") and tab.is_checked("Front lever 1")
-  expect tab.texts(css(".lane.idle .name")) == ["2", "A"]
+  expect tab.texts(css(".lane.idle .name")) == ["lane 2", "lane A"]
   expect tab.texts(css(".prompt b")) == ["Lane B follower:"]
 }
 

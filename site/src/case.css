@@ -17,3 +17,8 @@ form { display: grid; gap: 8px; max-width: none }
 .amount select { width: 6rem }
 .amount button { flex: 1; white-space: nowrap }
 [role="alert"] { color: #ffd2c4; font-size: 0.85rem }
+
+@media (max-width: 420px) {
+  .case { padding-inline: 12px }
+  figcaption b { font-size: 1.05rem }
+}

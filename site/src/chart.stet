@@ -61,6 +61,26 @@ fn summary(readings: [Clue], bands: [Band]) -> Text {
   "{bands.size} ranges fit: try {advice}"
 }
 
+// What the chart says about one lane, for a screen that can't show the chart beside the tray.
+pub view LaneTarget(lane: Lane) {
+  live readings = deduction.clues(
+    session.current,
+    session.levers,
+    if lane is :front(_) { :middle } else { :road },
+  )
+  live bands = deduction.possible(@readings)
+
+  if not @readings.is_empty() and @bands[..] is [band] {
+    if lane is :front(_) {
+      <p class="remainder">
+        "Lane {Lane.front(session.levers.front).label()} is " <b>{band.to_text()}</b>
+      </p>
+    } else {
+      <Remainder band={band}/>
+    }
+  }
+}
+
 // The road dial's ratio is a product, and this does the division for the player.
 view Remainder(band: Band) {
   front = Lane.front(session.levers.front)

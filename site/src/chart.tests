@@ -29,7 +29,7 @@ test "the player's ratio is marked on the line, and judged against the bands" {
   build(tab, "20:32 - 36:12")
   expect tab.texts(css(".own"))
     == ["Yours is −0.6250, which fits", "Yours is 1.8750, which doesn't fit"]
-  expect tab.texts(css(".remainder")) == ["If lane 1 is right, lane A is −2.08 to −1.76"]
+  expect tab.texts(css(".strip .remainder")) == ["If lane 1 is right, lane A is −2.08 to −1.76"]
 
   // The middle dial's line runs from −1.1 to −0.1, and the road dial's from 0.7 to 1.7.
   expect tab.attribute(css(`[data-dial="middle"] .bands`), "d")

@@ -7,13 +7,9 @@ import ./puzzle { top_speed }
 pub view Help() {
   var is_open = false
 
-  <button
-    class="ghost icon"
-    aria-label="How to play"
-    title="How to play"
-    on.click={@is_open = true}
-  >
+  <button class="ghost" aria-label="How to play" on.click={@is_open = true}>
     <Icon name={icons.circle_question_mark}/>
+    <span class="wide-only">"How to play"</span>
   </button>
   if @is_open {
     <dialog.Dialog class="help" aria-label="The rules" on.close={@is_open = false}>

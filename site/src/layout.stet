@@ -14,7 +14,7 @@ const bay_length = 370.0
 const final_bay_length = 220.0
 
 // A lane's label is this far to one side of it, and the empty peg for an idler is on the other.
-const aside = 54.0
+const aside = 50.0
 
 // The shafts, in the order that the drive reaches them. Only a final drive has a `relay` before it.
 pub type Shaft = crank | middle | relay | road
@@ -59,7 +59,7 @@ pub fn Layout.peg_place(self, peg: Peg) -> Point {
 pub fn Layout.label_place(self, lane: Lane) -> Point {
   if lane == :final_drive { return @in_lane(lane, -76.0, 96.0) }
   between = @radius(Peg { lane, role: :driver }) - @radius(Peg { lane, role: :follower })
-  @in_lane(lane, between, aside + 2.0)
+  @in_lane(lane, between, if @is_upright { aside - 2.0 } else { aside + 6.0 })
 }
 
 // The room that a peg takes in its lane. An idler takes none until it's fitted.

@@ -6,3 +6,8 @@
 
 .onward { display: flex; flex-wrap: wrap; gap: 8px }
 .onward button { flex: 1 }
+
+@media (max-width: 760px) {
+  .levels { justify-content: space-between; gap: 2px; width: 100% }
+  .title { font-size: 0.8rem }
+}

@@ -7,6 +7,7 @@ import ./session
 pub view LevelTabs() {
   <tabs.Tabs
     id="levels"
+    class="levels"
     aria-label="Levels"
     items={Level.all}
     selected={session.level}

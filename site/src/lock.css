@@ -1,6 +1,6 @@
 .lock { display: flex; flex-wrap: wrap; align-items: center; justify-content: end; gap: 6px 8px }
-p { flex: 1 1 14rem; color: #e6d5bb; font-size: 0.9rem }
-.fault { color: #ffb4a2; font-weight: 600; animation: rattle 0.35s }
+p { flex: 1 1 6rem; color: #e6d5bb; font-size: 0.9rem }
+.fault { flex-basis: 14rem; color: #ffb4a2; font-weight: 600; animation: rattle 0.35s }
 
 @keyframes rattle {
   25% { translate: -5px }

@@ -7,3 +7,8 @@
 section :global(table), section :global(th), section :global(td) { --row-background: var(--paper); background: var(--paper) }
 section :global(th), section :global(td) { text-align: start }
 section :global(th button) { flex-direction: row }
+
+@media (max-width: 700px) {
+  section :global(table) { min-width: 0 !important; table-layout: auto; font-size: 0.85rem }
+  section :global(th), section :global(td) { min-width: 0 !important; padding-inline: 0 4px }
+}

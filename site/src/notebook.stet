@@ -4,7 +4,6 @@ import icons { Icon }
 import extra/data_table
 import ./dial
 import ./game { Game }
-import ./level { Dial }
 import ./session
 
 pub data Entry {
@@ -39,8 +38,8 @@ pub view Notebook() {
     data_table.column("number", "Run"),
     data_table.column("levers", "Levers"),
     data_table.column("notches", "Turns"),
-    data_table.column("middle", Dial.middle.title, sortable: false),
-    data_table.column("road", Dial.road.title, sortable: false),
+    data_table.column("middle", "Middle", sortable: false),
+    data_table.column("road", "Road", sortable: false),
   ]
   live rows = entries(session.current)
   live table = data_table.table(@rows, entry => "{entry.number}", @columns, default_sort: "-number")
@@ -50,22 +49,21 @@ pub view Notebook() {
       <h2>"Notebook"</h2>
       <p class="tally">"{@rows.size.with_noun("run", "runs")} · par {session.box.level.par}"</p>
     </header>
-    <data_table.Table
-      table={@table}
-      label="Runs"
-      empty="Each turn of the crank is noted here, and checked against your train."
-      cards={false}
-    >
-      view cell(entry, field) {
-        match field {
-          "notches" => "{dial.turns_text(entry.notches)}"
-          "middle" => <Reading mark={entry.middle} own={entry.own_middle}/>
-          "road" => <Reading mark={entry.road} own={entry.own_road}/>
-          else => "{@table.cell_text(entry, field)}"
+    if @rows.is_empty() {
+      <p class="muted">"Each turn of the crank is noted here, and checked against your train."</p>
+    } else {
+      <data_table.Table table={@table} label="Runs" cards={false}>
+        view cell(entry, field) {
+          match field {
+            "notches" => "{dial.turns_text(entry.notches)}"
+            "middle" => <Reading mark={entry.middle} own={entry.own_middle}/>
+            "road" => <Reading mark={entry.road} own={entry.own_road}/>
+            else => "{@table.cell_text(entry, field)}"
+          }
         }
-      }
-    </data_table.Table>
-    if @table.page_count > 1 { <data_table.Footer table={@table}/> }
+      </data_table.Table>
+      if @table.page_count > 1 { <data_table.Footer table={@table}/> }
+    }
   </section>
 }
 

@@ -1,7 +1,8 @@
 .opened { display: grid; grid-column: 1 / -1; grid-template-columns: 340px minmax(0, 1fr); gap: 24px; align-items: center }
 
 .result { display: grid; gap: 14px }
-.result h2 { color: var(--brass-light); font-size: 1.8rem; outline: none }
+.verdict { display: grid; gap: 12px }
+.result h2 { margin: 0; color: var(--brass-light); font-size: 1.8rem; outline: none }
 .gear { min-height: 3em; color: #e6d5bb; text-align: center }
 
 .awards { display: grid; gap: 6px; margin: 0; padding: 0; list-style: none }
@@ -40,4 +41,16 @@
 
 @media (prefers-reduced-motion: reduce) {
   .door, .won .star { animation: none }
+}
+
+@media (max-width: 1100px) {
+  .opened { grid-template-columns: minmax(0, 1fr); gap: 16px }
+  /* The case comes right after the verdict, so that its doors are seen opening. */
+  .result { display: contents }
+  .result > :global(*) { order: 1; width: min(100%, 380px); margin: 0 auto }
+  .result > .verdict { order: 0; margin-top: 10px }
+}
+
+@media (max-width: 700px) {
+  .casing { padding: 14px 8px 24px }
 }

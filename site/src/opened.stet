@@ -6,6 +6,7 @@ import ./crank
 import ./fraction { Fraction }
 import ./layout { Layout, Pose }
 import ./levels { Onward }
+import ./screen
 import ./session
 import ./works { Works }
 
@@ -34,7 +35,7 @@ pub view OpenedCase() {
 
   <section class="opened" aria-label="The opened case">
     <div class="result">
-      <Verdict/>
+      <div class="verdict"><Verdict/></div>
       <Bicycle crank_turns={@pose.of(:crank)} road_turns={@pose.of(:road)}/>
       <p class="gear">{gear_text(@shown.ratio(@level, session.levers, :road))}</p>
       <Onward/>
@@ -43,7 +44,7 @@ pub view OpenedCase() {
       <h2 class="nameplate">{session.box_title}</h2>
       <div class="interior">
         <Works
-          plan={Layout { level: @level, built: @shown }}
+          plan={Layout { level: @level, built: @shown, is_upright: screen.is_narrow }}
           pose={@pose}
           setting={session.levers}
           label={if @shows_own { "Your train" } else { "The builder's train" }}

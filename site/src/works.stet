@@ -27,7 +27,7 @@ pub view Works(plan: Layout, pose: Pose, setting: Setting, label: Str) {
     }
     for shaft in plan.shafts() {
       <g data-shaft={shaft.name} transform="translate({plan.shaft_place(shaft).to_text()})">
-        <Hub shaft={shaft} turns={pose.of(shaft)}/>
+        <Hub shaft={shaft} turns={pose.of(shaft)} is_upright={plan.is_upright}/>
       </g>
     }
   </svg>
@@ -73,13 +73,13 @@ view LaneTag(plan: Layout, lane: Lane) {
   <g class="tag" transform="translate({plan.label_place(lane).to_text()})">
     <rect x="-28" y="-17" width="56" height="34" rx="6"/>
     <text class="name" y="-8">
-      {if lane == :final_drive { "final" } else { lane.label() }}
+      if lane == :final_drive { "final" } else { "lane {lane.label()}" }
     </text>
     <text class="ratio" y="7">{ratio}</text>
   </g>
 }
 
-view Hub(shaft: Shaft, turns: F64) {
+view Hub(shaft: Shaft, turns: F64, is_upright: Bool) {
   <circle
     class="hub"
     class.dial={shaft is :middle | :road}
@@ -93,5 +93,8 @@ view Hub(shaft: Shaft, turns: F64) {
     }
   </g>
   <circle class="pin" r="3"/>
-  if shaft != :relay { <text class="caption" y="50">{shaft.name}</text> }
+  if shaft != :relay {
+    place = if is_upright { Point { x: 66.0 } } else { Point { y: 50.0 } }
+    <text class="caption" x={place.x} y={place.y}>{shaft.name}</text>
+  }
 }

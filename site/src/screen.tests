@@ -1,0 +1,34 @@
+import test_tabs { css, open_tab }
+import ./level { Level }
+import ./player { build, crank, go_to, lane_wheels }
+
+with test_tabs
+
+test "on a phone the train stands upright, and nothing is wider than the screen" {
+  set_time_limit(120s)
+  tab = open_tab("/")
+  tab.resize(360, 740)
+  for level in [Level.club_run, Level.grand_tour] {
+    go_to(tab, level)
+    board = tab.bounding_box(css("#board"))
+    expect board.height > 2.0 * board.width and not tab.overflows_horizontally(css("html"))
+  }
+
+  build(tab, "- - - - - - 31:16:18", level: :grand_tour)
+  expect lane_wheels(tab, "F") == "31:16:18"
+  tab.click("Give up")
+  tab.click("Force it open")
+  expect not tab.overflows_horizontally(css("html"))
+}
+
+test "on a phone the tray repeats what the chart says about the chosen lane" {
+  tab = open_tab("/")
+  tab.resize(360, 740)
+  crank(tab, 0, twelfths: 1)
+  expect tab.texts(css(".reminder")) == ["Lane 1 is −0.70 to −0.50"]
+  build(tab, "16:24")
+  tab.click("Lane A driver")
+  expect tab.texts(css(".reminder")) == ["If lane 1 is right, lane A is −1.95 to −1.65"]
+  expect not tab.overflows_horizontally(css("html"))
+  expect tab.bounding_box(css("table")).width <= 360.0 - 20.0
+}
