@@ -39,7 +39,7 @@ fn fitting_step(played: Game, setting: Setting) -> Text {
   if not fits(played, setting, :middle) {
     "Fit lane {front.label()} to match the middle dial. Its ratio is driver ÷ follower, and is negative since the wheels turn opposite ways."
   } else if not fits(played, setting, :road) {
-    "The road dial turns at lane {front.label()} × lane {rear.label()}. The chart says what lane {rear.label()} has to be."
+    "The road dial turns at lane {front.label()} × lane {rear.label()}. Choose a peg in lane {rear.label()}, and fit the ratio that the chart asks for."
   } else if played.built.is_complete(played.box.level) {
     "Your train fits these readings. If the whole notebook agrees, try the lock."
   } else {

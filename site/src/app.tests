@@ -58,7 +58,7 @@ test "following the advice solves the first box within par" {
   crank(tab, 0, twelfths: 1)
   expect advises(tab, "Fit lane 1 to match the middle dial")
   build(tab, "16:24")
-  expect advises(tab, "The chart says what lane A has to be")
+  expect advises(tab, "Choose a peg in lane A")
   expect tab.texts(css(".strip .remainder b")) == ["−1.688 to −1.662"]
   build(tab, "- - 30:18")
   expect advises(tab, "Move both levers")

@@ -35,6 +35,18 @@ test "choosing a peg moves the lever to its lane" {
   expect tab.texts(css(".prompt b")) == ["Lane B follower:"]
 }
 
+test "after the levers move, wheels go to the empty lane and not over finished work" {
+  tab = open_tab("/")
+  build(tab, "16:24 - 30:18")
+  tab.click("Front lever 2")
+  tab.click("Rear lever B")
+  tab.click("15 teeth")
+  tab.click("12 teeth")
+  expect lane_ratios(tab) == "−2/3 −5/4 −5/3 ?"
+  tab.click("Rear lever A")
+  expect tab.texts(css(".prompt b")) == ["Lane A driver:"]
+}
+
 test "the player's train turns with the crank" {
   tab = open_tab("/")
   build(tab, "30:20 - 12:36")

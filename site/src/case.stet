@@ -107,13 +107,13 @@ pub view Levers() {
       title="Front lever"
       lanes={@lanes.filter(lane => lane is :front(_))}
       engaged={:front(session.levers.front)}
-      on.shift={session.engage(value)}
+      on.shift={session.shift(value)}
     />
     <Lever
       title="Rear lever"
       lanes={@lanes.filter(lane => lane is :rear(_))}
       engaged={:rear(session.levers.rear)}
-      on.shift={session.engage(value)}
+      on.shift={session.shift(value)}
     />
   </div>
 }

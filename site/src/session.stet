@@ -64,12 +64,22 @@ fn reset_controls() {
   @chosen_peg = first_peg
 }
 
-pub fn engage(lane: Lane) { @levers = @levers.engaging(lane) }
+// Moving a lever also chooses a peg that's in gear, and an empty one if there is one. Otherwise the
+// next wheel would replace one in a lane that the player has finished with.
+pub fn shift(lane: Lane) {
+  @levers = @levers.engaging(lane)
+  @chosen_peg = train.pegs(@level).first_where(peg => is_waiting(peg))
+    else Peg { lane, role: :driver }
+}
+
+fn is_waiting(peg: Peg) -> Bool {
+  peg.role != :idler and @levers.engages(peg.lane) and not @current.built.wheels.has(peg)
+}
 
 // The levers follow the chosen peg, so that the player sees what a change there does.
 pub fn choose(peg: Peg) {
   @chosen_peg = peg
-  engage(peg.lane)
+  @levers = @levers.engaging(peg.lane)
 }
 
 // A wheel from the tray goes on the chosen peg, and one that's in use goes back to the tray.
