@@ -68,3 +68,13 @@ test "an idler reverses its lane, and has to be small" {
   tab.click("16 teeth")
   expect lane_wheels(tab, "1") == "30:16:20" and lane_ratios(tab) == "3/2 ? ? ?"
 }
+
+test "a wheel is drawn with as many teeth as it says, and turned as far as its shaft" {
+  tab = open_tab("/")
+  build(tab, "12")
+  crank(tab, 0, twelfths: 2)
+
+  // Each tooth has six corners.
+  expect (tab.attribute(css(".mounted .rotor path"), "d") else "").split('L').list().size == 12 * 6
+  expect tab.attribute(css(".mounted .rotor"), "transform") == "rotate(60.00)"
+}

@@ -46,3 +46,19 @@ test "a jump from a tiny turn to a huge one leaves a gap to fill" {
   // Twelve turns repeat every 1/12, so −2/3 and −7/12 both fit, and so does a sliver below −1/2.
   expect ranges(tab)[0] == "3 ranges fit: try a turn in between"
 }
+
+test "each run has its own row of bars, and a ratio below the scale gets an arrow" {
+  tab = open_tab("/")
+  crank(tab, 0, twelfths: 1)
+  crank(tab, 1)
+  build(tab, "36:12")
+
+  // The line is 1/12 long and begins at −17/24. The runs allow from −7/10 and from −27/40.
+  rows = [1, 2].map(
+    row => tab.attribute(css(`[data-dial="middle"] .bars:nth-of-type(` + "{row})"), "d") else ""
+  )
+  expect rows[0].starts_with("M38.00 ")
+    and rows[1].starts_with("M152.00 ")
+    and rows[1].contains("H228.00")
+  expect tab.attribute(css(`[data-dial="middle"] .marker`), "d") == "M0 6l10 -5v10Z"
+}

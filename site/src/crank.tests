@@ -1,4 +1,4 @@
-import test_tabs { BrowserTab, css, open_tab, wait }
+import test_tabs { BrowserTab, css, open_blank_tab, open_tab, wait }
 import ./geometry { polar }
 import ./player { dials, notes }
 
@@ -43,4 +43,15 @@ test "the crank can't be grabbed while it's turning" {
   tab.pointer_up()
   wait(1500ms)
   expect notes(tab) == ["1 | 1A | 1 | 20 | 7"]
+}
+
+test "a touch that's interrupted makes no run, and frees the crank" {
+  tab = open_blank_tab()
+  tab.add_touch_screen()
+  tab.visit("/")
+  tab.finger_down(css(".handle"), 58.0, 15.0)
+  tab.finger_move(css(".handle"), 100.0, 58.0)
+  expect tab.is_visible("1/4 turn")
+  tab.cancel_touch()
+  expect notes(tab).is_empty() and dials(tab) == ["0 of 60", "0 of 60"]
 }

@@ -89,3 +89,9 @@ test "a save that claims a win it hasn't earned is ignored" {
   tab.reload()
   expect lane_ratios(tab) == "? ? ? ?" and tab.is_visible("Try the lock")
 }
+
+test "a dial's numerals follow the level's marks" {
+  tab = open_tab("/")
+  go_to(tab, :grand_tour)
+  expect tab.texts(css(`[aria-label="Road dial"] text`)) == ["0", "2", "4", "6", "8", "10"]
+}

@@ -1,5 +1,5 @@
 import test_tabs { BrowserTab, css, open_tab, wait }
-import ./player { build, crank, lane_ratios, lane_wheels }
+import ./player { build, crank, go_to, lane_ratios, lane_wheels }
 
 with test_tabs
 
@@ -74,4 +74,16 @@ test "the opened case spins at its ratios, drives the bicycle and can be paused"
   expect angle(tab, ".opened .rear .rotor").is_near(turned * 25.0 / 32.0, 0.05)
   wait(1s)
   expect angle(tab, `[data-shaft="crank"] .pointer`) == turned
+}
+
+test "the lock tells a slow shaft from one that goes the wrong way" {
+  tab = open_tab("/")
+  go_to(tab, :hill_climb)
+  build(tab, "40:30 24:20 28:35 25:12", level: :hill_climb)
+  tab.click("Try the lock")
+  expect lock_says(tab) == "The lock holds. At 2A, your middle dial turns the wrong way."
+  tab.click("Lane 2 idler")
+  tab.click("15 teeth")
+  tab.click("Try the lock")
+  expect lock_says(tab) == "The lock holds. At 2A, your middle dial turns too slowly."
 }
