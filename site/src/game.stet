@@ -20,7 +20,11 @@ pub type Game {
 }
   claim @built.is_from(@box.tray, @box.level)
   claim @runs.all(run => @box.level.allows(run.setting))
-  claim if @fault is some(fault) { @box.level.allows(fault.setting) }
+  // A fault is never left over from an earlier train, where it could keep a right one from the
+  // lock.
+  claim if @fault is some(fault) {
+    @box.level.allows(fault.setting) and @box.fault_in(@built) is not none
+  }
   claim if @outcome == :solved { @box.fault_in(@built) is none }
 
 pub Game is Json
@@ -66,7 +70,11 @@ pub fn Game.can_try(self) -> Bool {
 }
 
 pub fn Game.try_lock(edit self) {
-  claim if old @can_try() { (@outcome == :solved) == @box.is_matched_by(@built) }
+  claim if old @outcome == :sealed {
+    (@outcome == :solved) == (@built.is_complete(@box.level) and @box.is_matched_by(@built))
+  }
+
+  claim if old @outcome != :sealed { @outcome == old @outcome }
   claim identical(@built, old @built) and identical(@box, old @box)
 
   if not @can_try() { return }
