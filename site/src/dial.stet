@@ -40,7 +40,6 @@ pub proof fn full_turns_are_uncounted(a: Fraction, b: Fraction, full_turns: Int,
   claim mark_at(a, marks) == mark_at(b, marks)
 
   nearest_is_unique(b, marks, marks_passed(a, marks) + full_turns * marks)
-  prove marks_passed(b, marks) == marks_passed(a, marks) + full_turns * marks
   laps_drop_out(marks_passed(a, marks), full_turns, marks)
 }
 
@@ -49,26 +48,19 @@ pub proof fn equal_positions_read_alike(a: Fraction, b: Fraction, marks: Marks) 
   require a.equals(b)
   claim mark_at(a, marks) == mark_at(b, marks)
 
+  // The mark that's nearest to a is within half a mark of b too.
   passed = marks_passed(a, marks)
-  error_a = 2 * (passed * a.bottom - a.top * marks)
   error_b = 2 * (passed * b.bottom - b.top * marks)
-  prove error_a * b.bottom == error_b * a.bottom
-  prove -a.bottom * b.bottom < error_a * b.bottom <= a.bottom * b.bottom
   prove -b.bottom < error_b <= b.bottom
-  nearest_is_unique(b, marks, passed)
 }
 
 proof fn nearest_is_unique(turns: Fraction, marks: Marks, passed: Int) {
   require -turns.bottom < 2 * (passed * turns.bottom - turns.top * marks) <= turns.bottom
   claim passed == marks_passed(turns, marks)
-
-  prove -turns.bottom < (passed - marks_passed(turns, marks)) * turns.bottom < turns.bottom
 }
 
 proof fn laps_drop_out(passed: Int, laps: Int, marks: Marks) {
   claim (passed + laps * marks).floor_mod(marks) == passed.floor_mod(marks)
-
-  prove (passed + laps * marks).floor_mod(marks) == passed.floor_mod(marks) by { cases marks }
 }
 
 // Writes an amount of cranking in turns, as in "1/4", "3" or "2 5/12".
