@@ -6,6 +6,10 @@ main { display: grid; grid-template-columns: 420px minmax(0, 1fr); gap: 10px 18p
 .advice { max-width: none; grid-column: 1 / -1; color: #eadcc2; font: italic 1.1rem/1.3 var(--font-heading) }
 .measuring, .building { display: grid; grid-template-columns: minmax(0, 1fr); gap: 18px }
 
+@media (max-width: 1280px) {
+  main { grid-template-columns: 372px minmax(0, 1fr) }
+}
+
 @media (max-width: 1100px) {
   main { grid-template-columns: minmax(0, 1fr); gap: 14px }
   .measuring { grid-template-columns: repeat(2, minmax(0, 1fr)); align-items: start }

@@ -4,14 +4,13 @@
   --rule: #ffffff0b;
   position: relative;
   border: 1px solid #36526a;
-  border-radius: 14px 14px 0 0;
   background:
     linear-gradient(var(--rule) 1px, #0000 1px) center / 24px 24px,
     linear-gradient(90deg, var(--rule) 1px, #0000 1px) center / 24px 24px,
     radial-gradient(90% 120% at 50% 30%, #1e3a50, #122331);
 }
 
-h2 { position: absolute; top: 10px; left: 16px; color: #a9c5d8; font-size: 1.15rem }
+h2 { margin: 0; padding: 3px 16px; border: 1px solid #36526a; border-bottom: 0; border-radius: 14px 14px 0 0; color: #c4dae8; background: #122331; font-size: 1.05rem }
 
 .peg {
   position: absolute;

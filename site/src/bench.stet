@@ -23,8 +23,8 @@ pub view Bench() {
     aria-label="The bench"
     on.touchmove={if @hand.held is not none { event.prevent_default() }}
   >
+    <h2>"Your train"</h2>
     <div class="board" id="board">
-      <h2>"Your train"</h2>
       <Works plan={@plan} pose={@pose} setting={session.levers} label="Your train"/>
       for peg in train.pegs(session.box.level) key peg { <PegButton peg={peg} hand={@hand}/> }
     </div>

@@ -1,12 +1,12 @@
 .case { display: grid; gap: 12px; padding: 14px 22px 24px }
-.instruments { display: grid; grid-template-columns: repeat(3, 1fr); gap: 10px }
+.instruments { display: grid; grid-template-columns: repeat(3, minmax(0, 1fr)); gap: 10px }
 .levers { display: flex; justify-content: space-evenly; gap: 8px }
 
 figure { margin: 0; user-select: none }
 .handle { cursor: grab; touch-action: none }
 .handle:active { cursor: grabbing }
 figcaption { margin-top: 4px; color: #c5dcd1; font-size: 0.8rem; text-align: center }
-figcaption b { display: block; color: #fff; font: 600 1.2rem/1.2 var(--font-heading); white-space: nowrap }
+figcaption b { display: flex; justify-content: center; color: #fff; font: 600 1.2rem/1.2 var(--font-heading); white-space: nowrap }
 
 form { display: grid; gap: 8px; max-width: none }
 .quick, .amount { display: flex; gap: 6px }

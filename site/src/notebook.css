@@ -10,5 +10,6 @@ section :global(th button) { flex-direction: row }
 
 @media (max-width: 700px) {
   section :global(table) { min-width: 0 !important; table-layout: auto; font-size: 0.85rem }
-  section :global(th), section :global(td) { min-width: 0 !important; padding-inline: 0 4px }
+  section :global(th), section :global(td) { min-width: 0 !important; padding-inline: 0 6px; white-space: normal }
+  .reading span { font-size: 0.75rem }
 }
