@@ -32,6 +32,9 @@ pub table Dial | title: Str {
 }
 
 pub fn Level.allows(self, setting: Setting) -> Bool {
+  // The lock tries just these settings, so they have to take in every pair of lanes.
+  claim result == (@has_lane(:front(setting.front)) and @has_lane(:rear(setting.rear)))
+
   setting.front < @front_gates and setting.rear < @rear_gates
 }
 

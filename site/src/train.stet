@@ -21,7 +21,11 @@ pub fn Peg.title(self) -> Text {
   if @lane == :final_drive { "Final {@role.name}" } else { "Lane {@lane.label()} {@role.name}" }
 }
 
-pub fn Peg.takes(self, wheel: Teeth) -> Bool { @role != :idler or wheel <= largest_idler }
+pub fn Peg.takes(self, wheel: Teeth) -> Bool {
+  claim result == not (@role == :idler and wheel > 18)
+
+  @role != :idler or wheel <= largest_idler
+}
 
 pub fn Peg.is_in(self, level: Level) -> Bool {
   level.has_lane(@lane) and (@role != :idler or level.idlers > 0)
@@ -64,7 +68,12 @@ pub fn Train.peg_of(self, wheel: Teeth) -> Peg? {
   none
 }
 
-pub fn Train.remove(edit self, peg: Peg) { _ = @wheels.swap_remove(peg) }
+pub fn Train.remove(edit self, peg: Peg) {
+  claim not @wheels.has(peg)
+  claim every other: Peg { other == peg or @wheels.get(other) == old @wheels.get(other) }
+
+  _ = @wheels.swap_remove(peg)
+}
 
 // Puts a wheel on a peg. If it came from another peg, the wheel that it displaces goes there in
 // exchange, provided that it fits.
@@ -73,6 +82,13 @@ pub fn Train.fit(edit self, peg: Peg, wheel: Teeth) {
   claim @wheels.get(peg) == wheel
   claim every other, kept in old @wheels {
     other == peg or kept == wheel or @wheels.get(other) == kept
+  }
+
+  // No other wheel appears from nowhere, or lands on a peg that was empty.
+  claim every other, now in @wheels {
+    other == peg
+      or old @wheels.get(other) == now
+      or (old @wheels.get(other) == wheel and old @wheels.get(peg) == now)
   }
 
   source = @peg_of(wheel)
@@ -86,6 +102,9 @@ pub fn Train.fit(edit self, peg: Peg, wheel: Teeth) {
 }
 
 pub fn Train.has_pair(self, lane: Lane) -> Bool {
+  claim result
+    == (@wheels.has(Peg { lane, role: :driver }) and @wheels.has(Peg { lane, role: :follower }))
+
   @wheel(lane, :driver) is not none and @wheel(lane, :follower) is not none
 }
 
@@ -100,6 +119,10 @@ pub fn Train.is_complete(self, level: Level) -> Bool {
 
 // Whether every wheel comes from this tray, and is on a peg that this level has.
 pub fn Train.is_from(self, tray: [Teeth], level: Level) -> Bool {
+  claim result == every peg, wheel in @wheels {
+    tray.has(wheel) and level.has_lane(peg.lane) and (level.idlers > 0 or peg.role != :idler)
+  }
+
   @wheels.all((peg, wheel) => tray.has(wheel) and peg.is_in(level))
 }
 
@@ -130,8 +153,45 @@ pub fn Train.ratio(self, level: Level, setting: Setting, dial: Dial) -> Fraction
   // The numbers stay small, so comparing two ratios can't overflow.
   claim if result is some(ratio) { -64_000 <= ratio.top <= 64_000 and ratio.bottom <= 64_000 }
 
+  // It's the product of the lanes that are in gear before the dial, and needs a pair in each.
+  spec gearing = @gearing(level, setting, dial)
+  claim (result is none) == (gearing.drivers == 0 or gearing.followers == 0)
+  claim if result is some(ratio) { gearing.is_equal_to(ratio) }
+
   front = try @lane_ratio(:front(setting.front))
   if dial == :middle { return front }
   both = front.times(try @lane_ratio(:rear(setting.rear)))
   if level.has_final_drive { both.times(try @lane_ratio(:final_drive)) } else { both }
+}
+
+// What a ratio means, worked out from the pegs alone. It shares no code with `ratio`, which is
+// checked against it. `drivers` is the product of the drivers' teeth, with its sign changed at each
+// mesh, and `followers` is the product of the followers' teeth. An empty peg counts as no teeth.
+pub spec data Gearing { drivers: Int, followers: Int }
+
+pub spec fn Gearing.is_equal_to(self, ratio: Fraction) -> Bool {
+  ratio.top * @followers == @drivers * ratio.bottom
+}
+
+pub spec fn Train.gearing(self, level: Level, setting: Setting, dial: Dial) -> Gearing {
+  front = @lane_gearing(:front(setting.front))
+  rear = @lane_gearing(:rear(setting.rear))
+  final = @lane_gearing(:final_drive)
+  match dial {
+    :middle => front
+    :road if level.has_final_drive => front.then(rear).then(final)
+    :road => front.then(rear)
+  }
+}
+
+spec fn Gearing.then(self, next: Gearing) -> Gearing {
+  Gearing { drivers: @drivers * next.drivers, followers: @followers * next.followers }
+}
+
+spec fn Train.lane_gearing(self, lane: Lane) -> Gearing {
+  driver: Int = @wheels.get(Peg { lane, role: :driver }) else 0
+  Gearing {
+    drivers: if @wheels.has(Peg { lane, role: :idler }) { driver } else { -driver },
+    followers: @wheels.get(Peg { lane, role: :follower }) else 0,
+  }
 }

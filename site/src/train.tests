@@ -40,3 +40,7 @@ test "fitting a wheel where it already is changes nothing" {
   built.fit(Peg { lane: :front(0), role: :driver }, 12)
   expect text_of(:club_run, built) == "12:18 - - -"
 }
+
+test "the bench has each of a level's pegs once, and no others" (level: Level, peg: Peg) {
+  expect pegs(level).count(other => other == peg) == if peg.is_in(level) { 1 } else { 0 }
+}
