@@ -34,6 +34,31 @@ pub fn mark_at(turns: Fraction, marks: Marks) -> Int {
   marks_passed(turns, marks).floor_mod(marks)
 }
 
+// The mark that a dial shows after a run, if its shaft makes `ratio` turns for each of the crank's.
+pub fn mark_after(ratio: Fraction, notches: Notches, marks: Marks) -> Int {
+  claim stops_at(ratio, notches, marks, result)
+
+  turns = position(ratio, notches)
+  mark = mark_at(turns, marks)
+  spec laps = marks_passed(turns, marks).floor_div(marks)
+  prove laps * marks + mark == marks_passed(turns, marks)
+  prove is_nearest(ratio, notches, marks, laps * marks + mark)
+  mark
+}
+
+// What a reading means: with some number of full turns added, it's the nearest mark to where the
+// shaft stopped.
+pub spec fn stops_at(ratio: Fraction, notches: Int, marks: Int, mark: Int) -> Bool {
+  0 <= mark < marks and any laps: Int { is_nearest(ratio, notches, marks, laps * marks + mark) }
+}
+
+// The shaft makes `top / bottom` turns, and a tie goes to the clockwise side.
+pub spec fn is_nearest(ratio: Fraction, notches: Int, marks: Int, passed: Int) -> Bool {
+  (top, bottom) = (ratio.top * notches, ratio.bottom * 12)
+  error = 2 * (passed * bottom - top * marks)
+  -bottom < error <= bottom
+}
+
 // A dial gives away nothing about full turns, in either direction.
 pub proof fn full_turns_are_uncounted(a: Fraction, b: Fraction, full_turns: Int, marks: Marks) {
   require b.bottom == a.bottom and b.top == a.top + full_turns * a.bottom

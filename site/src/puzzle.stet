@@ -23,7 +23,7 @@ pub Puzzle is Json
 // Seals a train in a case, unless it's unfinished or too fast. The tray is sorted, so that its
 // order gives nothing away.
 pub fn Puzzle.seal(level: Level, secret: Train, spares: [Teeth]) -> Puzzle? {
-  claim if result is some(box) { box.level == level }
+  claim if result is some(box) { box.level == level and identical(box.secret, secret) }
 
   if not secret.is_complete(level) or not keeps_to_top_speed(secret, level) { return none }
   if not secret.wheels.all((peg, _) => peg.is_in(level)) { return none }
@@ -41,6 +41,8 @@ fn keeps_to_top_speed(built: Train, level: Level) -> Bool {
 
 pub fn Puzzle.ratio(self, setting: Setting, which: Dial) -> Fraction {
   require @level.allows(setting)
+  claim @secret.gearing(@level, setting, which).is_equal_to(result)
+  claim -5 * result.bottom < result.top < 5 * result.bottom
 
   @secret.ratio(@level, setting, which) else panic("a sealed train is complete")
 }
@@ -51,13 +53,23 @@ pub Run is Json
 
 // What a dial of the sealed box shows after a run.
 pub fn Puzzle.reading(self, run: Run, which: Dial) -> Int {
-  dial.mark_at(dial.position(@ratio(run.setting, which), run.notches), @level.marks)
+  require @level.allows(run.setting)
+  claim never panics
+  claim @secret.ratio(@level, run.setting, which) is some(ratio)
+    and dial.stops_at(ratio, run.notches, @level.marks, result)
+
+  dial.mark_after(@ratio(run.setting, which), run.notches, @level.marks)
 }
 
 // What the same dial would show on the player's train, or none if the drive doesn't reach it.
 pub fn Puzzle.prediction(self, built: Train, run: Run, which: Dial) -> Int? {
-  ratio = try built.ratio(@level, run.setting, which)
-  dial.mark_at(dial.position(ratio, run.notches), @level.marks)
+  claim never panics
+  claim match built.ratio(@level, run.setting, which) {
+    some(ratio) => result is some(mark) and dial.stops_at(ratio, run.notches, @level.marks, mark)
+    none => result is none
+  }
+
+  dial.mark_after(try built.ratio(@level, run.setting, which), run.notches, @level.marks)
 }
 
 pub type Mistake = stands_still | wrong_way | too_fast | too_slow
@@ -87,13 +99,29 @@ spec fn Puzzle.agrees_at(self, built: Train, setting: Setting, which: Dial) -> B
     and ours.top * theirs.bottom == theirs.top * ours.bottom
 }
 
+// What the lock says about a wrong train is so.
+pub spec fn Puzzle.is_true_of(self, built: Train, fault: Fault) -> Bool {
+  theirs = @secret.ratio(@level, fault.setting, fault.dial) else return false
+  ours = built.ratio(@level, fault.setting, fault.dial) else return fault.mistake == :stands_still
+  is_same_way = (ours.top < 0) == (theirs.top < 0)
+  match fault.mistake {
+    :stands_still => false
+    :wrong_way => not is_same_way
+    :too_fast => is_same_way and ours.top.abs() * theirs.bottom > theirs.top.abs() * ours.bottom
+    :too_slow => is_same_way and ours.top.abs() * theirs.bottom < theirs.top.abs() * ours.bottom
+  }
+}
+
 // The first way in which a train differs from the sealed one, or none if it opens the case. The
 // middle dial comes first, since a mistake there spoils the road dial too.
 pub fn Puzzle.fault_in(self, built: Train) -> Fault? {
+  claim never panics
   claim (result is none) == @is_matched_by(built)
   claim if result is some(fault) {
     @level.allows(fault.setting) and not @agrees_at(built, fault.setting, fault.dial)
   }
+
+  claim if result is some(fault) { @is_true_of(built, fault) }
 
   for which in Dial.all {
     for setting in @level.settings() {
@@ -109,4 +137,21 @@ pub fn Puzzle.fault_in(self, built: Train) -> Fault? {
 // No box is impossible: the tray can build a train that opens it.
 pub proof fn can_be_opened(puzzle: Puzzle) {
   claim puzzle.secret.is_from(puzzle.tray, puzzle.level) and puzzle.is_matched_by(puzzle.secret)
+}
+
+// The notebook never tells a player that a winning train is wrong.
+pub proof fn a_match_agrees_with_every_run(puzzle: Puzzle, built: Train, run: Run, which: Dial) {
+  require puzzle.is_matched_by(built) and puzzle.level.allows(run.setting)
+  claim puzzle.prediction(built, run, which) == puzzle.reading(run, which)
+
+  prove puzzle.agrees_at(built, run.setting, which)
+
+  if built.ratio(puzzle.level, run.setting, which) is some(ours) {
+    theirs = puzzle.ratio(run.setting, which)
+    dial.equal_positions_read_alike(
+      dial.position(ours, run.notches),
+      dial.position(theirs, run.notches),
+      puzzle.level.marks,
+    )
+  }
 }

@@ -43,3 +43,15 @@ test "a train that's unfinished or too fast isn't sealed" {
   expect Puzzle.seal(:club_run, train_of(:club_run, "12:18 40:32 30:24 15"), []) is none
   expect Puzzle.seal(:club_run, train_of(:club_run, "40:12 18:32 30:16 15:36"), []) is none
 }
+
+test "a train with a wheel on a peg that the level lacks isn't sealed" {
+  expect Puzzle.seal(:hill_climb, train_of(:hill_climb, "12:14:18 40:32 30:24 15:36"), [])
+    is not none
+  expect Puzzle.seal(:club_run, train_of(:club_run, "12:14:18 40:32 30:24 15:36"), []) is none
+}
+
+test "a dial at just five times the crank's speed is too fast, in either direction" {
+  expect Puzzle.seal(:hill_climb, train_of(:hill_climb, "39:16 12:18 30:15 14:28"), []) is not none
+  too_fast = each("40:16 12:18 30:15 14:28", "40:13:16 12:18 30:15 14:28")
+  expect Puzzle.seal(:hill_climb, train_of(:hill_climb, too_fast), []) is none
+}
