@@ -26,11 +26,25 @@ pub type Game {
     @box.level.allows(fault.setting) and @box.fault_in(@built) is not none
   }
   claim if @outcome == :solved { @box.fault_in(@built) is none }
+  claim every method { follows(old self, self) }
 
 pub Game is Json
 
+// However it's played, the box stays the same, no run or wrong try is taken back, and nothing at
+// all changes once the case is open.
+pub spec fn follows(before: Game, after: Game) -> Bool {
+  after.serial == before.serial
+    and identical(after.box, before.box)
+    and after.runs.starts_with(before.runs)
+    and after.wrong_tries >= before.wrong_tries
+    and (before.outcome == :sealed or identical(after, before))
+}
+
 pub fn Game.new(level: Level, serial: Int) -> Game {
-  claim result.box.level == level
+  claim result.box.level == level and result.serial == serial
+  claim identical(result.box, deal(level, serial))
+  claim result.outcome == :sealed and result.wrong_tries == 0
+  claim result.runs.is_empty() and result.built.wheels.is_empty()
 
   Game { serial, box: deal(level, serial) }
 }
@@ -39,10 +53,26 @@ pub fn Game.is_sealed(self) -> Bool { @outcome == :sealed }
 
 // Notes a run. One that's in the notebook already tells nothing new, and so costs nothing.
 pub fn Game.record(edit self, run: Run) {
+  claim identical(self, Game { ..old self, runs: @runs })
+  claim if @outcome == :sealed and @box.level.allows(run.setting) and not old @runs.has(run) {
+    @runs == old @runs + [run]
+  } else {
+    @runs == old @runs
+  }
+
   if @is_sealed() and @box.level.allows(run.setting) and not @runs.has(run) { @runs.push(run) }
 }
 
 pub fn Game.can_fit(self, peg: Peg, wheel: Teeth) -> Bool {
+  // Any train that the tray can build can be put on the bench, a wheel at a time.
+  claim every other: Train {
+    if @outcome == :sealed
+        and other.is_from(@box.tray, @box.level)
+        and other.wheels.get(peg) == wheel {
+      result
+    }
+  }
+
   @is_sealed() and @box.tray.has(wheel) and peg.is_in(@box.level) and peg.takes(wheel)
 }
 
@@ -53,12 +83,27 @@ pub fn Game.fit(edit self, peg: Peg, wheel: Teeth) {
     identical(self, old self)
   }
 
+  claim every other, kept in old @built.wheels {
+    other == peg or kept == wheel or @built.wheels.get(other) == kept
+  }
+
+  claim identical(self, old self)
+    or identical(self, Game { ..old self, built: @built, fault: none })
+
   if not @can_fit(peg, wheel) or @built.wheels.get(peg) == wheel { return }
   @built.fit(peg, wheel)
   @fault = none
 }
 
 pub fn Game.remove(edit self, peg: Peg) {
+  claim if @outcome == :sealed { not @built.wheels.has(peg) }
+  claim every other: Peg {
+    other == peg or @built.wheels.get(other) == old @built.wheels.get(other)
+  }
+
+  claim identical(self, old self)
+    or identical(self, Game { ..old self, built: @built, fault: none })
+
   if not @is_sealed() or not @built.wheels.has(peg) { return }
   @built.remove(peg)
   @fault = none
@@ -66,6 +111,10 @@ pub fn Game.remove(edit self, peg: Peg) {
 
 // Whether the train is ready for the lock, which won't take the same one twice in a row.
 pub fn Game.can_try(self) -> Bool {
+  claim if @outcome == :sealed and @built.is_complete(@box.level) and @box.is_matched_by(@built) {
+    result
+  }
+
   @is_sealed() and @built.is_complete(@box.level) and @fault is none
 }
 
@@ -76,6 +125,15 @@ pub fn Game.try_lock(edit self) {
 
   claim if old @outcome != :sealed { @outcome == old @outcome }
   claim identical(@built, old @built) and identical(@box, old @box)
+  claim @runs == old @runs and (@outcome == :forced) == (old @outcome == :forced)
+
+  // Only a finished train that's wrong costs a try, and only once until it's changed.
+  spec is_wrong_try = old @outcome == :sealed
+    and old @fault is none
+    and old @built.is_complete(@box.level)
+    and not old @box.is_matched_by(@built)
+  claim @wrong_tries == old @wrong_tries + (if is_wrong_try { 1 } else { 0 })
+  claim if is_wrong_try { @fault is some(fault) and @box.is_true_of(@built, fault) }
 
   if not @can_try() { return }
   @fault = @box.fault_in(@built)
@@ -83,13 +141,28 @@ pub fn Game.try_lock(edit self) {
 }
 
 pub fn Game.force_open(edit self) {
+  claim if old @outcome == :sealed { identical(self, Game { ..old self, outcome: :forced }) }
+
   if @is_sealed() { @outcome = :forced }
 }
 
-pub fn Game.is_within_par(self) -> Bool { @runs.size <= @box.level.par }
+pub fn Game.is_within_par(self) -> Bool {
+  claim result == not (@runs.size > @box.level.par)
+
+  @runs.size <= @box.level.par
+}
 
 // There's a star for solving the box, one for keeping to par, and one for being right first time.
 pub fn Game.stars(self) -> Stars {
+  claim (result >= 1) == (@outcome == :solved)
+  claim (result >= 2)
+    == (@outcome == :solved and (@runs.size <= @box.level.par or @wrong_tries == 0))
+  claim (result == 3)
+    == (@outcome == :solved and @runs.size <= @box.level.par and @wrong_tries == 0)
+
+  // Nobody gets a star for a train that doesn't match.
+  claim result == 0 or @box.is_matched_by(@built)
+
   if @outcome != :solved { return 0 }
   1 + (if @is_within_par() { 1 } else { 0 }) + (if @wrong_tries == 0 { 1 } else { 0 })
 }

@@ -64,3 +64,28 @@ test "any box that's dealt can be solved from its tray" (level: Level, serial: u
   game.try_lock()
   expect game.stars() == 3
 }
+
+test "each level has a par of its own" {
+  (level, par) = each(
+    (Level.club_run, 4),
+    (Level.hill_climb, 6),
+    (Level.time_trial, 9),
+    (Level.classic, 8),
+    (Level.grand_tour, 12),
+  )
+  extra_runs = each(0, 1)
+  var game = Game(level, 1)
+  for notches in 1..=par + extra_runs { game.record(Run { setting: Setting {}, notches }) }
+  for peg, wheel in copy game.box.secret.wheels { game.fit(peg, wheel) }
+  game.try_lock()
+  expect game.stars() == 3 - extra_runs
+}
+
+test "a run that ends after the case has opened isn't noted, and can't cost a star" {
+  var game = sample()
+  for notches in 1..=4 { game.record(Run { setting: Setting {}, notches }) }
+  game.build("12:18 40:32 30:24 15:36")
+  game.try_lock()
+  game.record(Run { setting: Setting {}, notches: 5 })
+  expect game.runs.size == 4 and game.stars() == 3
+}
