@@ -14,3 +14,7 @@ test "engaging a lane leaves the other lever alone" {
   expect setting.engaging(:rear(0)).label() == "2A"
   expect setting.engaging(:final_drive) == setting
 }
+
+test "the dials get coarser from level to level" {
+  expect Level.all.map(level => level.marks) == [60, 36, 24, 24, 12]
+}

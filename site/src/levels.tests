@@ -1,5 +1,8 @@
 import test_tabs { BrowserTab, css, open_tab, wait }
-import ./player { build, crank, dials, go_to, lane_ratios, lane_wheels, notes }
+import ./deal { deal }
+import ./helpers { text_of }
+import ./level { Level }
+import ./player { build, crank, dials, give_up, go_to, lane_ratios, lane_wheels, notes }
 
 with test_tabs
 
@@ -68,6 +71,21 @@ test "another box starts afresh, and the best stars are kept" {
   expect stars(tab) == 3 and tab.is_visible("You force the case open.")
   tab.click("On to the Hill Climb")
   expect title(tab) == "Hill Climb · No. 1"
+}
+
+test "the page deals each level's numbered boxes in order, just as the other tests see them" {
+  level = each(Level.club_run, :hill_climb, :time_trial, :classic, :grand_tour)
+  tab = open_tab("/")
+  go_to(tab, level)
+  for serial in 1..=3 {
+    box = deal(level, serial)
+    expect title(tab) == "{level.title} · No. {serial}"
+    expect tab.texts(css(".spare span")) == box.tray.map(wheel => "{wheel}")
+    give_up(tab)
+    expect level.lanes().map(lane => lane_wheels(tab, lane.label())).join(" ")
+      == text_of(level, box.secret)
+    tab.click("Another {level.title}")
+  }
 }
 
 test "two tabs work on one bench without losing each other's moves" {

@@ -34,4 +34,9 @@ pub fn notes(tab: BrowserTab) -> List<Text> {
   tab.texts(css("tbody tr:has(.reading) td")).chunks(5).map(cells => cells.join(" | "))
 }
 
+pub fn give_up(tab: BrowserTab) {
+  tab.click("Give up")
+  tab.click("Force it open")
+}
+
 pub fn go_to(tab: BrowserTab, level: Level) { tab.click(css(".level .title", text: level.title)) }
