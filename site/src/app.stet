@@ -11,7 +11,13 @@ import ./instruments { Metals }
 import ./levels { LevelTabs }
 import ./notebook { Notebook }
 import ./opened { OpenedCase }
+import ./progress
 import ./session
+
+// No screen can force a case open unless the player has agreed to it.
+claim before progress.Progress.play(_, _, move) {
+  move != :force_open or dialog.confirm returned true
+}
 
 view Page() {
   <div class="page dark">

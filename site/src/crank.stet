@@ -28,10 +28,11 @@ pub live wound_notches: Int? = if @motion is :winding(so_far) {
 pub action turn(notches: Notches) {
   skip if running
 
+  id = session.box_id
   run = Run { setting: session.levers, notches }
   if not prefers_stillness() { await play_out(notches) }
   @motion = :resting
-  session.record(run)
+  session.record(id, run)
 }
 
 pub fn prefers_stillness() -> Bool { Window.matches_media("(prefers-reduced-motion: reduce)") }
@@ -64,7 +65,7 @@ pub fn release() -> Notches? {
   wound = try @wound_notches
   @motion = :resting
   notches = try Notches.of(wound)
-  session.record(Run { setting: session.levers, notches })
+  session.record(session.box_id, Run { setting: session.levers, notches })
   notches
 }
 

@@ -1,17 +1,7 @@
-import test_tabs { BrowserTab, css, open_blank_tab, open_tab, wait }
-import ./geometry { polar }
-import ./player { dials, notes }
+import test_tabs { css, open_blank_tab, open_tab, wait }
+import ./player { dials, notes, sweep }
 
 with test_tabs
-
-// Moves the pointer to each of these positions round the crank, which are in twelfths of a turn.
-fn sweep(tab: BrowserTab, twelfths: [Int]) {
-  box = tab.bounding_box(css(".handle"))
-  for notch in twelfths {
-    offset = polar(40.0, F64(notch) / 12.0)
-    tab.point_at(css(".handle"), box.width / 2.0 + offset.x, box.height / 2.0 + offset.y)
-  }
-}
 
 test "winding the crank by hand makes a run when it's let go" {
   tab = open_tab("/")

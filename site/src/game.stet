@@ -8,6 +8,11 @@ import ./train { Peg, Teeth, Train }
 pub type Outcome = sealed | solved | forced
 pub type Stars = Int where 0 <= it <= 3
 
+// Which box a game is about, as it's written on the nameplate.
+pub data BoxId { level: Level, serial: Int }
+
+pub type Move = record(Run) | fit(Peg, Teeth) | remove(Peg) | try_lock | force_open
+
 pub type Game {
   pub readonly serial: Int,
   pub readonly box: Puzzle,
@@ -49,7 +54,26 @@ pub fn Game.new(level: Level, serial: Int) -> Game {
   Game { serial, box: deal(level, serial) }
 }
 
+pub fn Game.box_id(self) -> BoxId { BoxId { level: @box.level, serial: @serial } }
+
 pub fn Game.is_sealed(self) -> Bool { @outcome == :sealed }
+
+pub fn Game.play(edit self, move: Move) {
+  // Only a run can cost the star for par, only the lock can win, and only giving up can lose.
+  claim @runs == old @runs or (move is :record(run) and @runs == old @runs + [run])
+  claim move == :try_lock or @wrong_tries == old @wrong_tries
+  claim @outcome == old @outcome
+    or (move == :try_lock and @outcome == :solved)
+    or (move == :force_open and @outcome == :forced)
+
+  match move {
+    :record(run) => @record(run)
+    :fit(peg, wheel) => @fit(peg, wheel)
+    :remove(peg) => @remove(peg)
+    :try_lock => @try_lock()
+    :force_open => @force_open()
+  }
+}
 
 // Notes a run. One that's in the notebook already tells nothing new, and so costs nothing.
 pub fn Game.record(edit self, run: Run) {

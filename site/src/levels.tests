@@ -1,14 +1,12 @@
-import test_tabs { BrowserTab, css, open_tab, wait }
+import test_tabs { css, open_tab, wait }
 import ./deal { deal }
 import ./helpers { text_of }
 import ./level { Level }
-import ./player { build, crank, dials, give_up, go_to, lane_ratios, lane_wheels, notes }
+import ./player {
+  build, crank, dials, give_up, go_to, lane_ratios, lane_wheels, notes, stars, title,
+}
 
 with test_tabs
-
-fn title(tab: BrowserTab) -> Text { tab.texts(css(".nameplate")).join("") }
-
-fn stars(tab: BrowserTab) -> Int { tab.count(css(".stars .won")) }
 
 test "a reload keeps the level, the notebook and the bench" {
   tab = open_tab("/")

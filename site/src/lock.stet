@@ -41,6 +41,7 @@ fn fault_text(fault: Fault) -> Text {
 }
 
 fn give_up() {
+  id = session.box_id
   detail = "You'll see the builder's wheels, and this box will earn no stars."
   if await dialog.confirm(
     "Force the case open?",
@@ -49,6 +50,6 @@ fn give_up() {
     decline: "Keep trying",
     is_destructive: true,
   ) {
-    session.force_open()
+    session.force_open(id)
   }
 }

@@ -1,6 +1,7 @@
 // What a player does and sees, for the page's tests.
 import test_tabs { BrowserTab, css, wait }
 import ./dial { turns_text }
+import ./geometry { polar }
 import ./helpers { train_of }
 import ./level { Level }
 
@@ -10,6 +11,15 @@ pub fn crank(tab: BrowserTab, turns: Int, twelfths: Int = 0) {
   tab.type("Part of a turn", "+ {turns_text(twelfths)}")
   tab.click("Turn the crank")
   wait(2500ms)
+}
+
+// Moves the pointer to each of these positions round the crank, which are in twelfths of a turn.
+pub fn sweep(tab: BrowserTab, twelfths: [Int]) {
+  box = tab.bounding_box(css(".handle"))
+  for notch in twelfths {
+    offset = polar(40.0, F64(notch) / 12.0)
+    tab.point_at(css(".handle"), box.width / 2.0 + offset.x, box.height / 2.0 + offset.y)
+  }
 }
 
 pub fn dials(tab: BrowserTab) -> List<Text> { tab.texts(css(".dial output")) }
@@ -40,3 +50,8 @@ pub fn give_up(tab: BrowserTab) {
 }
 
 pub fn go_to(tab: BrowserTab, level: Level) { tab.click(css(".level .title", text: level.title)) }
+
+pub fn title(tab: BrowserTab) -> Text { tab.texts(css(".nameplate")).join("") }
+
+// The stars that have been won, at all the levels together.
+pub fn stars(tab: BrowserTab) -> Int { tab.count(css(".stars .won")) }

@@ -1,16 +1,28 @@
 // All that's kept between visits: the game in hand at each level, and the best stars won there.
 import json { Json }
-import ./game { Game, Stars }
+import ./game { BoxId, Game, Move, Stars }
 import ./level { Level }
 
 pub type Progress {
   games: Map<Level, Game> = Map(),
   best: Map<Level, Stars> = Map(),
-  pub last_level: Level = :club_run,
+  pub readonly last_level: Level = :club_run,
 }
   claim every level, played in @games { played.box.level == level }
+  // Stars are never lost, whatever happens to a later box.
+  claim every method {
+    every level: Level { @stars(level) >= old @stars(level) }
+  }
+  claim every method {
+    every level, was in old @games { @games.get(level) is some(now) and moves_on(was, now) }
+  }
 
 pub Progress is Json
+
+// A game only goes forward, and is only replaced once its case is open, by the next box.
+spec fn moves_on(was: Game, now: Game) -> Bool {
+  game.follows(was, now) or (was.outcome != :sealed and now.serial == was.serial + 1)
+}
 
 pub fn Progress.new() -> Progress { Progress {} }
 
@@ -22,12 +34,49 @@ pub fn Progress.game(self, level: Level) -> Game {
 
 pub fn Progress.stars(self, level: Level) -> Stars { @best.get(level) else 0 }
 
-pub fn Progress.keep(edit self, played: Game) {
-  // Stars are never lost, whatever happens to a later box.
-  claim every level: Level { @stars(level) >= old @stars(level) }
-  claim @stars(played.box.level) >= played.stars()
+pub fn Progress.visit(edit self, level: Level) { @last_level = level }
 
-  level = played.box.level
-  @best[level] = max(@stars(level), played.stars())
-  @games[level] = played
+// Makes a move on the box that the player meant it for. If another tab has replaced that box, the
+// move is dropped.
+pub fn Progress.play(edit self, id: BoxId, move: Move) {
+  claim if old @game(id.level).serial != id.serial { identical(self, old self) }
+  claim if old @game(id.level).serial == id.serial {
+    identical(@game(id.level), after(old @game(id.level), move))
+      and @stars(id.level) == max(old @stars(id.level), @game(id.level).stars())
+  }
+
+  claim every other: Level { other == id.level or is_alike_at(old self, self, other) }
+
+  var played = @game(id.level)
+  if played.box_id() != id { return }
+  played.play(move)
+  @best[id.level] = max(@stars(id.level), played.stars())
+  @games[id.level] = played
+}
+
+// Deals the box that comes after this one, provided that it's still in hand and has been opened.
+pub fn Progress.deal_after(edit self, id: BoxId) {
+  spec was = old @game(id.level)
+  claim if was.serial == id.serial and was.outcome != :sealed {
+    identical(@game(id.level), Game(id.level, id.serial + 1))
+  } else {
+    identical(self, old self)
+  }
+
+  claim @stars(id.level) == old @stars(id.level)
+  claim every other: Level { other == id.level or is_alike_at(old self, self, other) }
+
+  played = @game(id.level)
+  if played.box_id() != id or played.is_sealed() { return }
+  @games[id.level] = Game(id.level, id.serial + 1)
+}
+
+spec fn after(before: Game, move: Move) -> Game {
+  var played = before
+  played.play(move)
+  played
+}
+
+spec fn is_alike_at(a: Progress, b: Progress, level: Level) -> Bool {
+  identical(a.games.get(level), b.games.get(level)) and a.stars(level) == b.stars(level)
 }

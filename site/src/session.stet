@@ -2,7 +2,7 @@
 import storage
 import widgets/toasts
 import ./crank
-import ./game { Game, Stars }
+import ./game { BoxId, Move, Stars }
 import ./level { Lane, Level, Setting }
 import ./progress { Progress }
 import ./puzzle { Run }
@@ -17,6 +17,7 @@ pub var level = @saved.value.last_level
 
 pub live current = @saved.value.game(@level)
 pub live box = @current.box
+pub live box_id = @current.box_id()
 pub live box_title = "{@box.level.title} · No. {@current.serial}"
 
 pub var levers = Setting {}
@@ -37,24 +38,27 @@ pub live last_run: Run? = if @latest is some(run)
 
 pub fn best_stars(at: Level) -> Stars { @saved.value.stars(at) }
 
-fn play(move: fn(edit Game)) {
-  var played = copy @current
-  move(edit played)
-  @saved.change(it => it.keep(played))
+// A move is made on the newest save, which this tab may not have heard of yet. One that takes time
+// has to name the box that it began on.
+fn play(id: BoxId, move: Move) { @saved.change(it => it.play(id, move)) }
+
+// Another tab may deal the next box at any moment.
+task follow_box {
+  restart on @box_id
+
+  reset_controls()
 }
 
 pub fn go_to(next: Level) {
   if next == @level { return }
   reset_controls()
   @level = next
-  @saved.change(it => it.last_level = next)
+  @saved.change(it => it.visit(next))
 }
 
-// A box that's still sealed is never thrown away.
 pub fn deal_another() {
-  if @current.is_sealed() { return }
-  reset_controls()
-  play(it => it = Game(it.box.level, it.serial + 1))
+  id = @box_id
+  @saved.change(it => it.deal_after(id))
 }
 
 fn reset_controls() {
@@ -100,24 +104,24 @@ pub fn fit(peg: Peg, wheel: Teeth) {
     return
   }
 
-  play(it => it.fit(peg, wheel))
+  play(@box_id, :fit(peg, wheel))
   follower = Peg { ..peg, role: :follower }
   choose(
     if peg.role == :driver and not @current.built.wheels.has(follower) { follower } else { peg }
   )
 }
 
-pub fn remove(peg: Peg) { play(it => it.remove(peg)) }
+pub fn remove(peg: Peg) { play(@box_id, :remove(peg)) }
 
 // If the lock finds a fault, the levers go to where it is.
 pub fn try_lock() {
-  play(it => it.try_lock())
+  play(@box_id, :try_lock)
   if @current.fault is some(fault) { @levers = fault.setting }
 }
 
-pub fn force_open() { play(it => it.force_open()) }
+pub fn force_open(id: BoxId) { play(id, :force_open) }
 
-pub fn record(run: Run) {
+pub fn record(id: BoxId, run: Run) {
   @latest = run
-  play(it => it.record(run))
+  play(id, :record(run))
 }

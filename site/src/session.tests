@@ -1,0 +1,111 @@
+// Tabs share their games, so a box can change while a tab is in the middle of something.
+import test_tabs { BrowserTab, css, open_tab, wait }
+import ./player { build, crank, dials, give_up, lane_ratios, notes, stars, sweep, title }
+
+with test_tabs
+
+fn move_on(tab: BrowserTab) {
+  give_up(tab)
+  tab.click("Another Club Run")
+}
+
+fn expect_untouched_second_box(tab: BrowserTab) {
+  expect title(tab) == "Club Run · No. 2" and tab.is_visible("Try the lock")
+  expect notes(tab).is_empty() and lane_ratios(tab) == "? ? ? ?"
+  expect dials(tab) == ["0 of 60", "0 of 60"]
+}
+
+// Makes moves in a browser of its own, and saves them in this one before `tab` has heard of them.
+fn behind_its_back(tab: BrowserTab, moves: fn(BrowserTab)) {
+  other = open_tab("/", browser: "other")
+  other.store(:local, "gearbox", tab.stored(:local, "gearbox"))
+  moves(other)
+  tab.store(:local, "gearbox", other.stored(:local, "gearbox"), is_heard: false)
+}
+
+test "a run isn't noted against a box that another tab deals while the crank turns" {
+  (first, second) = (open_tab("/"), open_tab("/"))
+  first.click("12")
+  first.click("Turn the crank")
+  wait(200ms)
+  move_on(second)
+  expect_untouched_second_box(first)
+  wait(3s)
+  expect_untouched_second_box(first)
+  expect_untouched_second_box(second)
+
+  // No. 2 begins with 18:36 and 32:20.
+  crank(first, 1)
+  expect notes(second) == ["1 | 1A | 1 | 30 | 48"]
+}
+
+test "nor is one that's being wound by hand, and the crank isn't left held" {
+  (first, second) = (open_tab("/"), open_tab("/"))
+  sweep(first, [0])
+  first.pointer_down()
+  sweep(first, [3])
+  expect dials(first) == ["…", "…"]
+  move_on(second)
+  sweep(first, [5])
+  first.pointer_up()
+  expect_untouched_second_box(first)
+}
+
+test "agreeing to give up one box doesn't force the next one open" {
+  (first, second) = (open_tab("/"), open_tab("/"))
+  first.click("Give up")
+  move_on(second)
+  first.click("Force it open")
+  expect_untouched_second_box(first)
+}
+
+test "a wheel that's carried from one box's tray isn't dropped in the next box" {
+  (first, second) = (open_tab("/"), open_tab("/"))
+  first.resize(1366, 800)
+  first.hover("36 teeth")
+  first.pointer_down()
+  first.hover("Lane A driver")
+  expect first.count(css(".held")) == 1
+  move_on(second)
+  first.pointer_up()
+  expect_untouched_second_box(first)
+  expect first.count(css(".held")) == 0
+}
+
+test "a tab that hasn't heard of a move yet doesn't undo it" {
+  tab = open_tab("/")
+  behind_its_back(tab, other => crank(other, 1))
+  tab.click("30 teeth")
+  tab.click("20 teeth")
+  expect notes(tab) == ["1 | 1A | 1 | 20 yours 30 | 7"]
+}
+
+test "a tab that hasn't heard of a new box doesn't bring back the old one" {
+  tab = open_tab("/")
+  behind_its_back(tab, other => move_on(other))
+  tab.click("36 teeth")
+  expect_untouched_second_box(tab)
+  expect tab.count(css(".mounted")) == 0
+}
+
+test "a tab that hasn't heard of a new box doesn't deal over it" {
+  tab = open_tab("/")
+  give_up(tab)
+  behind_its_back(tab, other => {
+    other.click("Another Club Run")
+    crank(other, 1)
+  })
+
+  tab.click("Another Club Run")
+  expect title(tab) == "Club Run · No. 2" and notes(tab) == ["1 | 1A | 1 | 30 | 48"]
+}
+
+test "a game can be played to the end when nothing can be saved" {
+  tab = open_tab("/")
+  tab.set_storage_full(true)
+  crank(tab, 1)
+  build(tab, "16:24 15:12 30:18 20:32")
+  expect notes(tab) == ["1 | 1A | 1 | 20 yours too | 7 yours too"]
+  tab.click("Try the lock")
+  expect stars(tab) == 3 and tab.stored(:local, "gearbox") is none
+}
