@@ -106,6 +106,27 @@ test "a save that claims a win it hasn't earned is ignored" {
   expect lane_ratios(tab) == "? ? ? ?" and tab.is_visible("Try the lock")
 }
 
+test "a damaged game at one level costs no stars, and no game at another" {
+  tab = open_tab("/")
+  build(tab, "16:24 15:12 30:18 20:32")
+  tab.click("Try the lock")
+  go_to(tab, :hill_climb)
+  crank(tab, 1)
+  damaged = (tab.stored(:local, "gearbox") else "").replace(`"sealed"`, `"solved"`)
+  tab.store(:local, "gearbox", damaged)
+  tab.reload()
+  expect stars(tab) == 3 and title(tab) == "Hill Climb · No. 1"
+  expect notes(tab).is_empty() and tab.is_visible("Try the lock")
+
+  // The next move saves what was kept, and sets the damaged text aside.
+  crank(tab, 2)
+  expect tab.stored(:local, "gearbox.replaced") == damaged
+  tab.reload()
+  expect stars(tab) == 3 and notes(tab).size == 1
+  go_to(tab, :club_run)
+  expect tab.is_visible("The case springs open!")
+}
+
 test "a dial's numerals follow the level's marks" {
   tab = open_tab("/")
   go_to(tab, :grand_tour)

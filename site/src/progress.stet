@@ -1,5 +1,5 @@
 // All that's kept between visits: the game in hand at each level, and the best stars won there.
-import json { Json }
+import json { Json, RawJson }
 import ./game { BoxId, Game, Move, Stars }
 import ./level { Level }
 
@@ -17,7 +17,7 @@ pub type Progress {
     every level, was in old @games { @games.get(level) is some(now) and moves_on(was, now) }
   }
 
-pub Progress is Json
+pub Progress is Json { is_saved = true }
 
 // A game only goes forward, and is only replaced once its case is open, by the next box.
 spec fn moves_on(was: Game, now: Game) -> Bool {
@@ -25,6 +25,35 @@ spec fn moves_on(was: Game, now: Game) -> Bool {
 }
 
 pub fn Progress.new() -> Progress { Progress {} }
+
+// A save's parts, before any of them has been checked.
+data Parts { games: RawJson?, best: RawJson?, last_level: RawJson? }
+Parts is Json
+
+// Reads a save. A part that's damaged or breaks a claim is left out, and the others are kept.
+pub fn Progress.read(text: Str) -> Progress? {
+  if json.try_decode<Progress>(text) is some(whole) { return whole }
+  parts = try json.try_decode<Parts>(text)
+  var kept = read_part("last_level", parts.last_level?.text() else "")
+  for entry in entries(parts.games) {
+    for level, played in read_part("games", "[{entry.text()}]").games { kept.games[level] = played }
+  }
+
+  for entry in entries(parts.best) {
+    for level, stars in read_part("best", "[{entry.text()}]").best { kept.best[level] = stars }
+  }
+
+  kept
+}
+
+// Reads one part as if it were a whole save, so that it's checked in the same way.
+fn read_part(field: Str, value: Str) -> Progress {
+  json.try_decode<Progress>("\{\"{field}\":{value}}") else Progress()
+}
+
+fn entries(list: RawJson?) -> List<RawJson> {
+  json.try_decode<List<RawJson>>(list?.text() else "") else []
+}
 
 pub fn Progress.game(self, level: Level) -> Game {
   claim result.box.level == level

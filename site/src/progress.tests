@@ -1,9 +1,10 @@
 import ./deal
 import ./level { Setting }
 import ./puzzle { Run }
+import ./train { Peg }
 
 // Fits the builder's own wheels, and tries the lock.
-pub fn solve(edit saved: Progress, id: BoxId) {
+fn solve(edit saved: Progress, id: BoxId) {
   for peg, wheel in deal.deal(id.level, id.serial).secret.wheels {
     saved.play(id, :fit(peg, wheel))
   }
@@ -53,6 +54,8 @@ test "two tabs that lag behind agree with a plain model" (steps: List<Step>) {
 
     expect levels.map(level => model_of(saved, level)) == models
   }
+
+  expect Progress.read(json.encode(saved)) == saved
 }
 
 fn model_of(saved: Progress, level: Level) -> Model {
@@ -63,4 +66,60 @@ fn model_of(saved: Progress, level: Level) -> Model {
     is_open: not played.is_sealed(),
     best: saved.stars(level),
   }
+}
+
+// Three stars at the Club Run, and two at the Hill Climb, where No. 2 has a run and a wheel.
+fn sample() -> Progress {
+  var saved = Progress()
+  solve(edit saved, BoxId { level: :club_run, serial: 1 })
+  first = BoxId { level: :hill_climb, serial: 1 }
+  for notches in 1..=7 {
+    saved.play(first, :record(Run { setting: Setting {}, notches }))
+  }
+
+  solve(edit saved, first)
+  saved.deal_after(first)
+  second = BoxId { level: :hill_climb, serial: 2 }
+  saved.play(second, :record(Run { setting: Setting { rear: 1 }, notches: 77 }))
+  saved.play(second, :fit(Peg { lane: :front(1), role: :driver }, 14))
+  saved.visit(:hill_climb)
+  saved
+}
+
+// Reads the sample back, after the only `from` in its text has been changed.
+fn damaged(from: Str, to: Str) -> Progress {
+  text = json.encode(sample())
+  expect text.split_text(from).list().size == 2
+  Progress.read(text.replace(from, to)) else panic("the whole save was ignored")
+}
+
+test "a game that breaks a rule is left out, and the rest of the save is kept" {
+  (from, to) = each(
+    (`"sealed"`, `"solved"`),
+    (`"notches":77`, `"notches":0`),
+    (`"rear":1},"notches":77`, `"rear":2},"notches":77`),
+    (`"driver"},14]`, `"driver"},13]`),
+    (`"driver"},14]`, `"driver"},14],[{"lane":{"rear":0},"role":"driver"},14]`),
+    (`"driver"},14]`, `"idler"},20]`),
+    (`"driver"},14]`, `"driver"},14.5]`),
+    (`21,27,28,`, `21,28,`),
+    (`["hill_climb",{`, `["classic",{`),
+    (`["hill_climb",{`, `["sprint",{`),
+  )
+  var expected = sample()
+  _ = expected.games.swap_remove(:hill_climb)
+  expect damaged(from, to) == expected
+}
+
+test "damage to one level's stars, to the last level or to a whole list spoils nothing else" {
+  whole = sample()
+  expect damaged(`["hill_climb",2]`, `["hill_climb",4]`)
+    == Progress { ..whole, best: Map.of([Level.club_run], level => (level, 3)) }
+  expect damaged(`"last_level":"hill_climb"`, `"last_level":7`)
+    == Progress { ..whole, last_level: :club_run }
+  expect damaged(`"games":`, `"games":null,"other":`) == Progress { ..whole, games: Map() }
+}
+
+test "text that isn't a save at all can't be read" {
+  expect Progress.read(each("", "[]", "7", `{"games":[`)) is none
 }

@@ -10,7 +10,7 @@ import ./train { Peg, Teeth }
 
 const first_peg = Peg { lane: :front(0), role: :driver }
 
-live saved = storage.slot("gearbox", Progress())
+live saved = storage.slot("gearbox", Progress(), from_text: Progress.read)
 
 // Tabs share their games, but each has its own level.
 pub var level = @saved.value.last_level
