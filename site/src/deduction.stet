@@ -1,5 +1,5 @@
 // What the readings so far say about a ratio. This sees only what the player has seen.
-import ./dial { Marks, Notches, marks_passed, notches_per_turn, position }
+import ./dial { Marks, Notches, is_nearest, marks_passed, notches_per_turn, position, stops_at }
 import ./fraction { Fraction }
 import ./game { Game }
 import ./level { Dial, Setting }
@@ -11,22 +11,47 @@ pub data Band { low: Fraction, high: Fraction }
 pub const whole_range = Band { low: Fraction(-top_speed, 1), high: Fraction(top_speed, 1) }
 
 pub fn Band.holds(self, ratio: Fraction) -> Bool {
+  claim result == @spans(ratio)
+
   not ratio.is_below(@low) and ratio.is_below(@high)
+}
+
+spec fn Band.spans(self, ratio: Fraction) -> Bool {
+  @low.top * ratio.bottom <= ratio.top * @low.bottom
+    and ratio.top * @high.bottom < @high.top * ratio.bottom
 }
 
 pub fn Band.width(self) -> F64 { @high.to_float() - @low.to_float() }
 
 fn Band.overlap(self, other: Band) -> Band? {
+  claim every ratio: Fraction {
+    (result is some(part) and part.spans(ratio)) == (@spans(ratio) and other.spans(ratio))
+  }
+
   low = if @low.is_below(other.low) { other.low } else { @low }
   high = if @high.is_below(other.high) { @high } else { other.high }
   if low.is_below(high) { Band { low, high } } else { none }
 }
 
 // One reading of one dial.
-pub data Clue { notches: Notches, marks: Marks, mark: Int }
+pub data Clue { notches: Notches, marks: Marks, mark: Int } where 0 <= mark < marks
+
+// A shaft that turns at this ratio would have given this reading.
+spec fn Clue.allows(self, ratio: Fraction) -> Bool { stops_at(ratio, @notches, @marks, @mark) }
 
 // The readings that bear on a dial at this setting. The rear lever doesn't affect the middle dial.
 pub fn clues(played: Game, setting: Setting, which: Dial) -> List<Clue> {
+  // Each is a true reading of this shaft.
+  claim if played.box.secret.ratio(played.box.level, setting, which) is some(truth) {
+    result.all(clue => clue.allows(truth))
+  }
+
+  // There's one for each run that had the same lanes in gear before the dial.
+  claim result.size == played.runs.count(
+    run => run.setting.front == setting.front
+      and (run.setting.rear == setting.rear or which != :road)
+  )
+
   played.runs
     .filter(
       run => run.setting.front == setting.front and (which == :middle or run.setting == setting)
@@ -40,6 +65,10 @@ pub fn clues(played: Game, setting: Setting, which: Dial) -> List<Clue> {
 
 // The ratios that would have carried the needle past this many marks, to the nearest one.
 fn Clue.band(self, passed: Int) -> Band {
+  claim every ratio: Fraction {
+    result.spans(ratio) == is_nearest(ratio, @notches, @marks, passed)
+  }
+
   bottom = 2 * @notches * @marks
   Band {
     low: Fraction((2 * passed - 1) * notches_per_turn, bottom),
@@ -50,8 +79,20 @@ fn Clue.band(self, passed: Int) -> Band {
 // The parts of a band that fit this reading. There's one for each count of full turns that the
 // shaft might have made, so a long run gives many thin parts and a short run gives one wide one.
 pub fn Clue.narrow(self, within: Band) -> List<Band> {
+  claim every ratio: Fraction {
+    result.any(part => part.spans(ratio)) == (within.spans(ratio) and @allows(ratio))
+  }
+
   var parts = List<Band>()
-  for laps in @laps_at(within.low)..=@laps_at(within.high) {
+  (fewest, most) = (@laps_at(within.low), @laps_at(within.high))
+  for laps in fewest..=most {
+    invariant every ratio: Fraction {
+      parts.any(part => part.spans(ratio))
+        == (within.spans(ratio) and any earlier in fewest..laps {
+          is_nearest(ratio, @notches, @marks, earlier * @marks + @mark)
+        })
+    }
+
     if @band(laps * @marks + @mark).overlap(within) is some(part) { parts.push(part) }
   }
 
@@ -59,15 +100,57 @@ pub fn Clue.narrow(self, within: Band) -> List<Band> {
 }
 
 fn Clue.laps_at(self, ratio: Fraction) -> Int {
-  marks_passed(position(ratio, @notches), @marks).floor_div(@marks)
+  // A faster shaft makes at least as many full turns, and a slower one at most as many.
+  claim every other: Fraction {
+    every laps: Int {
+      if is_nearest(other, @notches, @marks, laps * @marks + @mark) {
+        if ratio.top * other.bottom <= other.top * ratio.bottom {
+          result <= laps
+        } else {
+          laps <= result
+        }
+      }
+    }
+  }
+
+  passed = marks_passed(position(ratio, @notches), @marks)
+  prove every other: Fraction {
+    every laps: Int {
+      if is_nearest(other, @notches, @marks, laps * @marks + @mark)
+          and other.top * ratio.bottom <= ratio.top * other.bottom {
+        laps * @marks + @mark <= passed
+      }
+    }
+  }
+
+  passed.floor_div(@marks)
 }
 
 // The ratios that fit every reading, in order.
 pub fn possible(readings: [Clue]) -> List<Band> {
+  claim every ratio: Fraction {
+    result.any(band => band.spans(ratio))
+      == (whole_range.spans(ratio) and readings.all(clue => clue.allows(ratio)))
+  }
+
   var bands: List<Band> = [whole_range]
-  for clue in readings { bands = bands.flat_map(band => clue.narrow(band)) }
+  for index, clue in readings {
+    invariant every ratio: Fraction {
+      bands.any(band => band.spans(ratio))
+        == (whole_range.spans(ratio) and readings[..index].all(it => it.allows(ratio)))
+    }
+
+    bands = bands.flat_map(band => clue.narrow(band))
+  }
 
   bands
+}
+
+// The chart never rules out the builder's own ratio, whatever runs have been made.
+pub proof fn the_truth_is_on_the_chart(played: Game, setting: Setting, which: Dial) {
+  require played.box.level.allows(setting)
+  claim possible(clues(played, setting, which))
+    .any(band => band.spans(played.box.ratio(setting, which)))
 }
 
 // What the rest of a train has to multiply `factor` by, to land in this band.

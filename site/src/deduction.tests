@@ -61,3 +61,32 @@ test "no runs, at any settings, rule out the truth" (level: Level, serial: u16, 
     }
   }
 }
+
+fn read_decimal(text: Str) -> Fraction {
+  (_, places) = text.cut('.')
+  digits = text.replace("−", "-").replace(".", "").to_int() else panic("that isn't a decimal")
+  Fraction(digits, 10.pow(places?.size else 0))
+}
+
+test "a band's words take in all of it, and at most a hundredth more at each end" (
+  level: Level,
+  driver: Teeth,
+  follower: Teeth,
+  factor: Teeth,
+  is_reversed: Bool,
+  notches: Notches,
+) {
+  hidden = Fraction(-driver, follower)
+  band = possible([clue_from(hidden, notches, level.marks)]).first_where(it => it.holds(hidden))
+    else panic("the truth isn't on the chart")
+  lane = Fraction(if is_reversed { -factor } else { factor }, 25)
+  rest = band.divided_by(lane)
+  (low, high) = rest.to_text().cut_text(" to ")
+  words = Band { low: read_decimal(low), high: read_decimal(high else "") }
+  expect not rest.low.is_below(words.low) and not words.high.is_below(rest.high)
+  expect rest.low.to_float() - words.low.to_float() < 0.01
+  expect words.high.to_float() - rest.high.to_float() < 0.01
+
+  wanted = hidden.divided_by(lane)
+  expect not wanted.is_below(rest.low) and not rest.high.is_below(wanted)
+}
