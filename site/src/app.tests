@@ -1,6 +1,9 @@
 // The first box is 16:24 and 15:12 at the front, and 30:18 and 20:32 at the rear, on 60 marks.
+import json
 import test_tabs { BrowserTab, css, open_tab, role, wait }
-import ./player { build, crank, dials }
+import ./deal { deal }
+import ./helpers { puzzle_of, train_of }
+import ./player { build, crank, dials, give_up, lane_wheels }
 
 with test_tabs
 
@@ -73,6 +76,33 @@ test "following the advice solves the first box within par" {
   expect advises(tab, "try the lock")
   tab.click("Try the lock")
   expect tab.count(css(".awards .won")) == 3
+}
+
+test "a sealed case shows nothing of its wheels but the readings" {
+  // At 1A, a twelfth of a turn reads the same on 18:30 and 32:16 as on the builder's wheels.
+  (builders, others) = ("16:24 15:12 30:18 20:32", "18:30 12:24 32:16 15:36")
+  expect builders != others and sealed_screen(builders) == sealed_screen(others)
+}
+
+fn sealed_screen(secret: Str) -> List<Text> {
+  tab = open_tab("/", browser: secret)
+  tray = deal(:club_run, 1).tray
+  spares = tray.filter(wheel => train_of(:club_run, secret).peg_of(wheel) is none)
+  box = json.encode(puzzle_of(:club_run, secret, spares))
+  tab.store(:local, "gearbox", `{"games":[["club_run",{"serial":1,"box":` + box + `}]]}`)
+  crank(tab, 0, twelfths: 1)
+  build(tab, "20:32 - 36:18")
+  seen = [
+    tab.screen(),
+    tab.texts(css("svg text")).join(" "),
+    tab.attribute(css(`[data-dial="road"] .bands`), "d") else "",
+    tab.attribute(css(`[data-shaft="road"] .pointer`), "transform") else "",
+  ]
+
+  // This makes sure that the page was playing with these wheels.
+  give_up(tab)
+  expect ["1", "2", "A", "B"].map(lane => lane_wheels(tab, lane)).join(" ") == secret
+  seen
 }
 
 test "the rules open and close" {

@@ -1,5 +1,5 @@
 import test_tabs { BrowserTab, css, open_tab }
-import ./player { build, crank }
+import ./player { build, crank, go_to, notes }
 
 with test_tabs
 
@@ -61,4 +61,33 @@ test "each run has its own row of bars, and a ratio below the scale gets an arro
     and rows[1].starts_with("M152.00 ")
     and rows[1].contains("H228.00")
   expect tab.attribute(css(`[data-dial="middle"] .marker`), "d") == "M0 6l10 -5v10Z"
+}
+
+test "with a final drive, what's left to find is the rear lane times that" {
+  tab = open_tab("/")
+  go_to(tab, :classic)
+
+  // At 1A the lanes are −15/16, 21/40 and 4/5, on 24 marks. The last two make 0.42.
+  crank(tab, 0, twelfths: 1)
+  crank(tab, 2)
+  expect notes(tab) == ["2 | 1A | 2 | 3 | 5", "1 | 1A | 1/12 | 22 | 23"]
+  build(tab, "30:32", level: :classic)
+  expect tab.texts(css(".strip .remainder")) == ["If lane 1 is right, A × final is 0.411 to 0.434"]
+
+  // At 2B they're −5/3, −35/18 and 4/5, so the road needle passes 5.19 marks.
+  build(tab, "- 25:15", level: :classic)
+  tab.click("Rear lever B")
+  crank(tab, 0, twelfths: 1)
+  expect tab.texts(css("h2", text: "Ratios at 2B")) == ["Ratios at 2B"]
+  expect tab.texts(css(".strip .remainder")) == ["If lane 2 is right, B × final is −1.65 to −1.35"]
+}
+
+test "nothing is said of the rear lane while several ranges fit" {
+  tab = open_tab("/")
+  build(tab, "16:24")
+  expect tab.texts(css(".own")) == ["Yours is −0.6667", ""]
+  crank(tab, 1)
+  expect tab.count(css(".strip .remainder")) == 0
+  crank(tab, 0, twelfths: 1)
+  expect tab.count(css(".strip .remainder")) == 1
 }

@@ -1,5 +1,6 @@
 import test_tabs { css, open_tab, wait }
-import ./player { build, crank, dials, notes }
+import ./level { Level }
+import ./player { build, crank, dials, go_to, notes }
 
 with test_tabs
 
@@ -38,4 +39,26 @@ test "a run is noted with the levers that it began with" {
   wait(2s)
   expect notes(tab) == ["1 | 1A | 1 | 20 | 7"]
   expect dials(tab) == ["0 of 60", "0 of 60"]
+}
+
+test "the notebook gives each level's par" {
+  tab = open_tab("/")
+  for (level, par) in [(Level.hill_climb, 6), (:time_trial, 9), (:classic, 8), (:grand_tour, 12)] {
+    go_to(tab, level)
+    expect tab.texts(css(".tally")) == ["0 runs · par {par}"]
+  }
+}
+
+test "with reduced motion a run is noted at once, and a long notebook loses none" {
+  tab = open_tab("/")
+  tab.set_reduced_motion(true)
+  for turns in 1..=26 {
+    tab.type("Whole turns", "{turns}")
+    tab.click("Turn the crank")
+  }
+
+  expect tab.texts(css(".tally")) == ["26 runs · par 4"]
+  expect notes(tab).size == 25 and notes(tab)[0] == "26 | 1A | 26 | 40 | 53"
+  tab.click("Next page")
+  expect notes(tab) == ["1 | 1A | 1 | 20 | 7"]
 }

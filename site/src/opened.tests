@@ -87,3 +87,14 @@ test "the lock tells a slow shaft from one that goes the wrong way" {
   tab.click("Try the lock")
   expect lock_says(tab) == "The lock holds. At 2A, your middle dial turns too slowly."
 }
+
+test "the largest box is solved through the page, against its own par" {
+  tab = open_tab("/")
+  go_to(tab, :grand_tour)
+  build(tab, "34:40 26:25 22:15:33 30:14:38 17:16:35 12:21 31:18", level: :grand_tour)
+  for turns in 1..=5 { crank(tab, turns) }
+  tab.click("Try the lock")
+  expect tab.texts(css(".awards .won"))
+    == ["Every ratio matches", "5 runs, against a par of 12", "Right the first time"]
+  expect tab.texts(css(".onward button")) == ["Another Grand Tour"]
+}
