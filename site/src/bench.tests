@@ -78,3 +78,12 @@ test "a wheel is drawn with as many teeth as it says, and turned as far as its s
   expect (tab.attribute(css(".mounted .rotor path"), "d") else "").split('L').list().size == 12 * 6
   expect tab.attribute(css(".mounted .rotor"), "transform") == "rotate(60.00)"
 }
+
+test "the player's train turns through the engaged lanes, and stops at an unfinished one" {
+  tab = open_tab("/")
+  build(tab, "30:20 12:24 16:32")
+  tab.click("Rear lever B")
+  crank(tab, 0, twelfths: 3)
+  expect tab.attribute(css(`[data-shaft="middle"] .pointer`), "transform") == "rotate(315.00)"
+  expect tab.attribute(css(`[data-shaft="road"] .pointer`), "transform") == "rotate(0.00)"
+}

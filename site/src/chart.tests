@@ -91,3 +91,10 @@ test "nothing is said of the rear lane while several ranges fit" {
   crank(tab, 0, twelfths: 1)
   expect tab.count(css(".strip .remainder")) == 1
 }
+
+test "a ratio fits if it's in any of the ranges" {
+  tab = open_tab("/")
+  crank(tab, 1)
+  build(tab, "20:12")
+  expect tab.texts(css(".own")) == ["Yours is −1.6667, which fits", ""]
+}

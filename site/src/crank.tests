@@ -45,3 +45,15 @@ test "a touch that's interrupted makes no run, and frees the crank" {
   tab.cancel_touch()
   expect notes(tab).is_empty() and dials(tab) == ["0 of 60", "0 of 60"]
 }
+
+test "the crank can't be wound back past zero, or on past a hundred turns" {
+  set_time_limit(120s)
+  tab = open_tab("/")
+  sweep(tab, [0])
+  tab.pointer_down()
+  sweep(tab, [-2, -4, -1])
+  expect tab.texts(css("figure:has(.handle) b")) == ["1/4 turn"]
+  sweep(tab, List.filled_by(250, step => 4 + 5 * step))
+  tab.pointer_up()
+  expect notes(tab) == ["1 | 1A | 100 | 20 | 7"]
+}

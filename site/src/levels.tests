@@ -127,8 +127,10 @@ test "a damaged game at one level costs no stars, and no game at another" {
   expect tab.is_visible("The case springs open!")
 }
 
-test "a dial's numerals follow the level's marks" {
+test "a dial's numerals and ticks follow the level's marks" {
   tab = open_tab("/")
   go_to(tab, :grand_tour)
   expect tab.texts(css(`[aria-label="Road dial"] text`)) == ["0", "2", "4", "6", "8", "10"]
+  ticks = tab.attribute(css(`[aria-label="Road dial"] .ticks:not(.major)`), "d") else ""
+  expect ticks.bytes.count(letter => letter == 'M') == 12
 }

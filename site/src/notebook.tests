@@ -62,3 +62,58 @@ test "with reduced motion a run is noted at once, and a long notebook loses none
   tab.click("Next page")
   expect notes(tab) == ["1 | 1A | 1 | 20 | 7"]
 }
+
+// The nearest of twelve marks to where a shaft stops, behind lanes of these ratios.
+fn plain_mark(lanes: [(Int, Int)], notches: Int) -> Int {
+  var turns = F64(notches) / 12.0
+  for (top, bottom) in lanes { turns *= F64(top) / F64(bottom) }
+  (turns * 12.0 + 0.5).floor().to_int_clamped().floor_mod(12)
+}
+
+fn plain_marks(lanes: [(Int, Int)], front: Int, rear: Int, notches: Int) -> (Int, Int) {
+  (
+    plain_mark([lanes[front]], notches),
+    plain_mark([lanes[front], lanes[3 + rear], lanes[6]], notches),
+  )
+}
+
+fn cell(mark: Int, own: Int) -> Text {
+  if own == mark { "{mark} yours too" } else { "{mark} yours {own}" }
+}
+
+test "in all nine gears, the dials and the notebook agree with plain arithmetic" {
+  set_time_limit(120s)
+  builders = [(-34, 40), (-26, 25), (22, 33), (30, 38), (17, 35), (-12, 21), (-31, 18)]
+  own = [(-40, 34), (-26, 25), (-33, 22), (-38, 30), (35, 17), (-21, 24), (-18, 31)]
+  tab = open_tab("/")
+  go_to(tab, :grand_tour)
+  build(tab, "40:34 26:25 33:22 38:30 35:12:17 21:24 18:31", level: :grand_tour)
+  var rows = List<Text>()
+  for front, number in ["1", "2", "3"] {
+    for rear, letter in ["A", "B", "C"] {
+      turns = rows.size + 1
+      tab.click("Front lever {number}")
+      tab.click("Rear lever {letter}")
+      crank(tab, turns, twelfths: 7)
+      (middle, road) = plain_marks(builders, front, rear, 12 * turns + 7)
+      (own_middle, own_road) = plain_marks(own, front, rear, 12 * turns + 7)
+      expect dials(tab) == ["{middle} of 12", "{road} of 12"]
+      expect tab.attribute(css(`[aria-label="Road dial"] .needle`), "transform")
+        == "rotate({30 * road}.00)"
+      cells = "{cell(middle, own_middle)} | {cell(road, own_road)}"
+      rows.insert(0, "{turns} | {number}{letter} | {turns} 7/12 | {cells}")
+    }
+  }
+
+  expect notes(tab) == rows
+}
+
+test "a second press while the crank turns doesn't change the run" {
+  tab = open_tab("/")
+  tab.click("Turn the crank")
+  wait(200ms)
+  tab.click("5")
+  tab.click("Turn the crank")
+  wait(3s)
+  expect notes(tab) == ["1 | 1A | 1 | 20 | 7"]
+}
