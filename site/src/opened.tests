@@ -1,5 +1,5 @@
 import test_tabs { BrowserTab, css, open_tab, wait }
-import ./player { build, crank, go_to, lane_ratios, lane_wheels }
+import ./player { build, crank, give_up, go_to, lane_ratios, lane_wheels, stars }
 
 with test_tabs
 
@@ -97,4 +97,48 @@ test "the largest box is solved through the page, against its own par" {
   expect tab.texts(css(".awards .won"))
     == ["Every ratio matches", "5 runs, against a par of 12", "Right the first time"]
   expect tab.texts(css(".onward button")) == ["Another Grand Tour"]
+}
+
+test "the lock counts the final drive, and moves both levers to a fault" {
+  tab = open_tab("/")
+  go_to(tab, :classic)
+  build(tab, "30:32 25:15 21:12:40 36:18", level: :classic)
+  expect lock_says(tab) == "1 lane still to fit."
+  build(tab, "- - - - 16:14:20", level: :classic)
+  tab.click("Front lever 2")
+  tab.click("Rear lever A")
+  tab.click("Try the lock")
+  expect lock_says(tab) == "The lock holds. At 1B, your road dial turns too fast."
+  expect tab.is_checked("Front lever 1") and tab.is_checked("Rear lever B")
+}
+
+test "two wrong tries cost one star, and the stars are shown at the level that won them" {
+  tab = open_tab("/")
+  go_to(tab, :hill_climb)
+  build(tab, "40:30 25:16:20 28:35 24:15:21", level: :hill_climb)
+  tab.click("Try the lock")
+  tab.click("36 teeth")
+  tab.click("Try the lock")
+  tab.click("12 teeth")
+  tab.click("Try the lock")
+  expect tab.texts(css(".awards li:not(.won)")) == ["2 wrong tries"]
+  expect tab.texts(css(`.level:has([aria-label="2 stars"]) .title`)) == ["Hill Climb"]
+  expect stars(tab) == 2
+}
+
+test "a forced case spins whichever train is shown, and waits to be asked if motion is reduced" {
+  tab = open_tab("/")
+  tab.set_reduced_motion(true)
+  build(tab, "30:20 - 12:36")
+  give_up(tab)
+  wait(1s)
+  expect angle(tab, `[data-shaft="crank"] .pointer`) == 0.0
+  expect tab.is_visible("In 1A, the road wheel goes forward at 10/9 of the crank's speed.")
+  tab.click("Yours")
+  expect tab.is_visible("In 1A, the road wheel goes forward at 1/2 of the crank's speed.")
+  tab.click("Spin")
+  wait(2s)
+  tab.click("Pause")
+  turned = angle(tab, `[data-shaft="crank"] .pointer`)
+  expect turned > 90.0 and angle(tab, `[data-shaft="road"] .pointer`).is_near(turned / 2.0, 0.05)
 }

@@ -39,6 +39,10 @@ test "getting the road wheel right isn't enough if the middle shaft is wrong" {
   expect fault_text("12:13:18 40:32 30:14:24 15:36") == "1A middle wrong_way"
 }
 
+test "the lock names a fault at the middle dial before any at the road dial" {
+  expect fault_text("12:18 40:13:25 30:20 15:14:36") == "2A middle too_fast"
+}
+
 test "a train that's unfinished or too fast isn't sealed" {
   expect Puzzle.seal(:club_run, train_of(:club_run, "12:18 40:32 30:24 15"), []) is none
   expect Puzzle.seal(:club_run, train_of(:club_run, "40:12 18:32 30:16 15:36"), []) is none

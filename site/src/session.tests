@@ -109,3 +109,13 @@ test "a game can be played to the end when nothing can be saved" {
   tab.click("Try the lock")
   expect stars(tab) == 3 and tab.stored(:local, "gearbox") is none
 }
+
+test "each tab stays at its own level, and plays only the box there" {
+  (first, second) = (open_tab("/"), open_tab("/"))
+  first.click("Turn the crank")
+  player.go_to(second, :grand_tour)
+  second.click("Front lever 3")
+  crank(second, 1)
+  expect title(first) == "Club Run · No. 1" and notes(first) == ["1 | 1A | 1 | 20 | 7"]
+  expect title(second) == "Grand Tour · No. 1" and notes(second) == ["1 | 3A | 1 | 8 | 1"]
+}
