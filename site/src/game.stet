@@ -185,7 +185,7 @@ pub fn Game.stars(self) -> Stars {
     == (@outcome == :solved and @runs.size <= @box.level.par and @wrong_tries == 0)
 
   // Nobody gets a star for a train that doesn't match.
-  claim result == 0 or @box.is_matched_by(@built)
+  claim if @box.fault_in(@built) returns _ { result == 0 or @box.is_matched_by(@built) }
 
   if @outcome != :solved { return 0 }
   1 + (if @is_within_par() { 1 } else { 0 }) + (if @wrong_tries == 0 { 1 } else { 0 })

@@ -41,7 +41,7 @@ fn keeps_to_top_speed(built: Train, level: Level) -> Bool {
 
 pub fn Puzzle.ratio(self, setting: Setting, which: Dial) -> Fraction {
   require @level.allows(setting)
-  claim @secret.gearing(@level, setting, which).is_equal_to(result)
+  claim @secret.ratio(@level, setting, which) == result
   claim -5 * result.bottom < result.top < 5 * result.bottom
 
   @secret.ratio(@level, setting, which) else panic("a sealed train is complete")
@@ -78,6 +78,9 @@ pub Fault is Json
 
 // How a shaft that turns at the ratio `built` differs from one that turns at `wanted`.
 fn mistake_in(built: Fraction?, wanted: Fraction) -> Mistake? {
+  claim (result is none)
+    == (built is some(ours) and ours.top * wanted.bottom == wanted.top * ours.bottom)
+
   ratio = built else return :stands_still
   if ratio.equals(wanted) { return none }
   if ratio.is_negative() != wanted.is_negative() { return :wrong_way }
@@ -123,8 +126,17 @@ pub fn Puzzle.fault_in(self, built: Train) -> Fault? {
 
   claim if result is some(fault) { @is_true_of(built, fault) }
 
-  for which in Dial.all {
-    for setting in @level.settings() {
+  settings = @level.settings()
+  for dials_done, which in Dial.all {
+    // Every setting agrees at the dials that are done.
+    invariant every earlier in Dial.all[..dials_done] {
+      every setting in settings { @agrees_at(built, setting, earlier) }
+    }
+
+    for settings_done, setting in settings {
+      // Every setting so far agrees at this dial.
+      invariant every earlier in settings[..settings_done] { @agrees_at(built, earlier, which) }
+
       mistake =
         mistake_in(built.ratio(@level, setting, which), @ratio(setting, which)) else continue
       return Fault { setting, dial: which, mistake }
