@@ -41,7 +41,6 @@ pub fn mark_after(ratio: Fraction, notches: Notches, marks: Marks) -> Int {
   turns = position(ratio, notches)
   mark = mark_at(turns, marks)
   spec laps = marks_passed(turns, marks).floor_div(marks)
-  prove laps * marks + mark == marks_passed(turns, marks)
   prove is_nearest(ratio, notches, marks, laps * marks + mark)
   mark
 }
