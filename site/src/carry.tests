@@ -66,3 +66,25 @@ test "a finger lifts a wheel by resting on it" {
   tab.finger_up()
   expect lane_wheels(tab, "2") == "24" and tab.count(css(".mounted")) == 1
 }
+
+test "on a phone, a wheel that's let go over the tray doesn't land on a peg behind it" {
+  tab = open_blank_tab()
+  tab.add_touch_screen()
+  tab.resize(390, 740)
+  tab.visit("/")
+  build(tab, "16:24 15:12 30:18 20:32")
+  scroll_board_to(tab, 16.0)
+  expect tab.bounding_box("36 teeth").overlaps(tab.bounding_box("Lane B driver"))
+  tab.finger_down("36 teeth", 20.0, 20.0)
+  wait(1s)
+  expect tab.count(css(".held")) == 1
+  tab.finger_up()
+  expect lane_ratios(tab) == "−2/3 −5/4 −5/3 −5/8"
+}
+
+// Scrolls until the top of the board is this far down the window.
+fn scroll_board_to(tab: BrowserTab, top: F64) {
+  tab.hover(css(".prompt"))
+  tab.scroll_by(css(".prompt"), 0.0, tab.bounding_box(css("#board")).y - top)
+  wait(1s)
+}
