@@ -82,6 +82,33 @@ test "on a phone, a wheel that's let go over the tray doesn't land on a peg behi
   expect lane_ratios(tab) == "−2/3 −5/4 −5/3 −5/8"
 }
 
+test "a wheel lands on a peg if that's in sight, and otherwise goes back to the tray" {
+  set_time_limit(120s)
+  (width, height, pegs_in_sight) = each((390, 800, 4), (390, 900, 6), (700, 950, 4), (1366, 500, 8))
+  tab = open_tab("/")
+  tab.resize(width, height)
+  scroll_board_to(tab, 16.0)
+  var in_sight = 0
+  for peg in train.pegs(:club_run) {
+    (place, tray) = (tab.bounding_box(peg.title()), tab.bounding_box(css(".tray")))
+    (x, y) = (place.x + place.width / 2.0, place.y + place.height / 2.0)
+    tab.hover("24 teeth")
+    tab.pointer_down()
+    tab.point_at(css(".tray"), x - tray.x, y - tray.y)
+    is_in_sight = y < tray.y
+    expect tab.count(css(".peg.target")) == if is_in_sight { 1 } else { 0 }
+    tab.pointer_up()
+    if is_in_sight {
+      in_sight += 1
+      expect tab.attribute(peg.title(), "aria-description") == "24 teeth"
+    } else {
+      expect tab.count(css(".mounted")) == 0
+    }
+  }
+
+  expect in_sight == pegs_in_sight
+}
+
 // Scrolls until the top of the board is this far down the window.
 fn scroll_board_to(tab: BrowserTab, top: F64) {
   tab.hover(css(".prompt"))
