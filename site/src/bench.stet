@@ -63,7 +63,7 @@ view PegButton(peg: Peg, hand: carrier) {
 view Tray(hand: carrier) {
   live peg = session.chosen_peg
 
-  <div class="tray">
+  <div class="tray" id="tray">
     <p class="prompt">
       <b>"{@peg.title()}: "</b>
       if @peg.role == :idler {

@@ -51,7 +51,7 @@ pub helper carrier(plan: Layout) {
   fn aim() {
     board = page.rect("#board") else return
     place = (@pointer - Point { x: board.x, y: board.y }) * (plan.size().x / board.width)
-    @landing = if not plan.contains(place) {
+    @landing = if not plan.contains(place) or not is_in_sight(@pointer) {
       :off_board
     } else if plan.peg_at(place) is some(peg) and @held is some(wheel) and peg.takes(wheel) {
       :on_peg(peg)
@@ -76,6 +76,13 @@ pub helper carrier(plan: Layout) {
     @held = none
     @landing = :on_board
   }
+}
+
+// Part of the board may be outside the window, or behind a phone's tray.
+fn is_in_sight(point: Point) -> Bool {
+  tray = page.rect("#tray") else panic("the bench has a tray")
+  (_, height) = Window.size()
+  0.0 <= point.y < min(tray.y, F64(height))
 }
 
 pub view HeldWheel(hand: carrier) {
