@@ -46,3 +46,12 @@ test "the tray's reminder follows the lever, and gives the final drive the road 
   tab.click("Final driver")
   expect tab.texts(css(".reminder")) == ["If lane 2 is right, A × final is 0.15 to 0.45"]
 }
+
+test "in a narrow window, the peg that Tab moves to isn't left behind the tray" {
+  tab = open_tab("/")
+  tab.resize(390, 844)
+  tab.focus("Turn the crank")
+  for _ in 0..5 { tab.press("tab") }
+  expect tab.is_focused("Lane A driver")
+  expect not tab.bounding_box("Lane A driver").overlaps(tab.bounding_box(css(".tray")))
+}
