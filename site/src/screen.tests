@@ -1,6 +1,7 @@
-import test_tabs { css, open_tab }
+import test_tabs { BrowserTab, css, open_tab }
 import ./level { Level }
 import ./player { build, crank, go_to, lane_wheels }
+import ./train
 
 with test_tabs
 
@@ -54,4 +55,28 @@ test "in a narrow window, the peg that Tab moves to isn't left behind the tray" 
   for _ in 0..5 { tab.press("tab") }
   expect tab.is_focused("Lane A driver")
   expect not tab.bounding_box("Lane A driver").overlaps(tab.bounding_box(css(".tray")))
+}
+
+test "whichever peg the keyboard is on can be seen, going forward or back" {
+  set_time_limit(120s)
+  (width, height) = each((320, 568), (390, 844), (683, 384))
+  tab = open_tab("/")
+  tab.resize(width, height)
+  go_to(tab, :grand_tour)
+
+  // A reading and a long prompt make the tray taller.
+  crank(tab, 0, twelfths: 1)
+  tab.press_in("Lane 1 idler", "enter")
+  tab.focus("Turn the crank")
+  pegs = train.pegs(:grand_tour)
+  for peg in pegs { step_to(tab, peg.title(), "tab") }
+  tab.press("tab")
+  for peg in pegs.reversed() { step_to(tab, peg.title(), "shift+tab") }
+}
+
+fn step_to(tab: BrowserTab, peg: Str, key: Str) {
+  tab.press(key)
+  place = tab.bounding_box(peg)
+  expect tab.is_focused(peg)
+  expect 0.0 < place.y + place.height / 2.0 < tab.bounding_box(css(".tray")).y
 }
