@@ -77,6 +77,8 @@ h2 { margin: 0; padding: 3px 16px; border: 1px solid #36526a; border-bottom: 0; 
   .board { max-width: 460px; margin: 0 auto }
   .tray { position: sticky; z-index: 2; bottom: 0; padding: 8px }
   .wheels, .wheels.crowded { --pixels-per-tooth: 0.6; gap: 0 3px }
+  /* The browser leaves this much room for the tray when it brings a focused peg into view. */
+  .peg { scroll-margin-bottom: 18rem }
   .prompt { font-size: 0.8rem }
   .reminder { display: block }
 }
