@@ -57,3 +57,16 @@ test "the crank can't be wound back past zero, or on past a hundred turns" {
   tab.pointer_up()
   expect notes(tab) == ["1 | 1A | 100 | 20 | 7"]
 }
+
+test "a second finger on the crank doesn't wind it" {
+  tab = open_blank_tab()
+  tab.add_touch_screen()
+  tab.visit("/")
+  tab.finger_down(css(".handle"), 58.0, 15.0)
+  tab.finger_down(css(".handle"), 95.0, 58.0, finger: 2)
+  tab.finger_move(css(".handle"), 58.0, 10.0)
+  tab.finger_move(css(".handle"), 100.0, 58.0, finger: 2)
+  tab.finger_up(finger: 2)
+  tab.finger_up()
+  expect notes(tab) == []
+}
