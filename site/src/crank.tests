@@ -70,3 +70,32 @@ test "a second finger on the crank doesn't wind it" {
   tab.finger_up()
   expect notes(tab) == []
 }
+
+type Meddler = finger_that_leaves | finger_that_stays | mouse
+
+test "a run is as long as the first hand wound it, whatever else touches the crank" {
+  set_time_limit(120s)
+  meddler = each(Meddler.all)
+  tab = open_blank_tab()
+  tab.add_touch_screen()
+  tab.visit("/")
+  handle = css(".handle")
+  middle = tab.bounding_box(handle).width / 2.0
+  tab.finger_down(handle, middle, 10.0)
+  tab.finger_move(handle, middle + 40.0, middle)
+  if meddler == :mouse {
+    sweep(tab, [8])
+    tab.pointer_down()
+    sweep(tab, [11])
+    tab.pointer_up()
+  } else {
+    tab.finger_down(handle, 10.0, middle, finger: 2)
+    tab.finger_move(handle, 20.0, 20.0, finger: 2)
+    if meddler == :finger_that_leaves { tab.finger_up(finger: 2) }
+  }
+
+  expect notes(tab) == [] and tab.texts(css("figure:has(.handle) b")) == ["1/4 turn"]
+  tab.finger_move(handle, middle, middle + 40.0)
+  tab.finger_up()
+  expect notes(tab) == ["1 | 1A | 1/2 | 40 | 33"]
+}
