@@ -68,26 +68,16 @@ pub view SealedCase() {
 
 // The crank can be wound round by hand, as well as by the button.
 view Crank(amount: Notches?, on.wound: Notches) {
-  var grip = 0.0
   live caption =
     (crank.wound_notches else amount).map(notches => dial.amount_text(notches)) else "–"
-
-  fn follow(event: PointerEvent) {
-    angle = angle_of(event)
-    crank.wind((angle - @grip + 0.5).floor_mod(1.0) - 0.5)
-    @grip = angle
-  }
 
   <figure>
     <div
       class="handle"
-      on.pointerdown={
-        @grip = angle_of(event)
-        if event.button == 0 { crank.grab() }
-      }
-      on.pointermove={follow(event)}
-      on.pointerup={if crank.release() is some(notches) { on.wound(notches) }}
-      on.pointercancel={crank.slip()}
+      on.pointerdown={if event.button == 0 { crank.grab(event.id, angle_of(event)) }}
+      on.pointermove={crank.wind(event.id, angle_of(event))}
+      on.pointerup={if crank.release(event.id) is some(notches) { on.wound(notches) }}
+      on.pointercancel={crank.slip(event.id)}
     >
       <CrankArm turns={crank.turns}/>
     </div>

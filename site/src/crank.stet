@@ -3,7 +3,10 @@ import ./dial { Notches, most_turns, notches_per_turn }
 import ./puzzle { Run }
 import ./session
 
-type Motion = resting | turning(turns: F64) | winding(turns: F64)
+// The pointer that's holding the crank, and how far round it is. Any other pointer is ignored.
+data Grip { pointer: Int, angle: F64 }
+
+type Motion = resting | turning(turns: F64) | winding(turns: F64, grip: Grip)
 
 var motion = Motion.resting
 
@@ -14,12 +17,12 @@ pub live shown_run: Run? = if @is_moving { none } else { session.last_run }
 
 // How far the crank has gone from zero.
 pub live turns = match @motion {
-  :turning(so_far) | :winding(so_far) => so_far
+  :turning(so_far) | :winding(so_far, _) => so_far
   :resting => F64(@shown_run?.notches else 0) / F64(notches_per_turn)
 }
 
 // The notch that a hand has wound the crank to, while it's holding it.
-pub live wound_notches: Int? = if @motion is :winding(so_far) {
+pub live wound_notches: Int? = if @motion is :winding(so_far, _) {
   (so_far * F64(notches_per_turn)).round().to_int_clamped()
 } else {
   none
@@ -49,19 +52,24 @@ fn play_out(notches: Notches) {
   }
 }
 
-pub fn grab() {
-  if not @is_moving { @motion = :winding(0.0) }
+pub fn grab(pointer: Int, angle: F64) {
+  if not @is_moving { @motion = :winding(0.0, Grip { pointer, angle }) }
 }
 
-// The crank can be wound back toward zero, but not past it.
-pub fn wind(by: F64) {
-  if @motion is :winding(so_far) {
-    @motion = :winding((so_far + by).clamp(0.0, F64(most_turns)))
-  }
+fn grip_of(pointer: Int) -> Grip? {
+  if @motion is :winding(_, grip) and grip.pointer == pointer { grip } else { none }
+}
+
+// The crank follows the shorter way round. It can be wound back toward zero, but not past it.
+pub fn wind(pointer: Int, angle: F64) {
+  grip = grip_of(pointer) else return
+  by = (angle - grip.angle + 0.5).floor_mod(1.0) - 0.5
+  @motion = :winding((@turns + by).clamp(0.0, F64(most_turns)), Grip { ..grip, angle })
 }
 
 // Lets go of the crank, which makes a run unless it's still at zero.
-pub fn release() -> Notches? {
+pub fn release(pointer: Int) -> Notches? {
+  if grip_of(pointer) is none { return none }
   wound = try @wound_notches
   @motion = :resting
   notches = try Notches.of(wound)
@@ -70,8 +78,8 @@ pub fn release() -> Notches? {
 }
 
 // Lets go of the crank without making a run.
-pub fn slip() {
-  if @motion is :winding(_) { @motion = :resting }
+pub fn slip(pointer: Int) {
+  if grip_of(pointer) is not none { @motion = :resting }
 }
 
 // Drops any run that's under way, so that it isn't noted against another box.
