@@ -99,3 +99,13 @@ test "a run is as long as the first hand wound it, whatever else touches the cra
   tab.finger_up()
   expect notes(tab) == ["1 | 1A | 1/2 | 40 | 33"]
 }
+
+test "a run that's wound by hand is noted with the levers that it began with" {
+  tab = open_tab("/")
+  sweep(tab, [0])
+  tab.pointer_down()
+  sweep(tab, [3])
+  tab.press_in("Front lever 1", "right")
+  tab.pointer_up()
+  expect notes(tab) == ["1 | 1A | 1/4 | 50 | 17"]
+}
