@@ -1,5 +1,5 @@
 import test_tabs { css, open_blank_tab, open_tab, wait }
-import ./player { dials, notes, sweep }
+import ./player { build, dials, notes, sweep }
 
 with test_tabs
 
@@ -108,4 +108,30 @@ test "a run that's wound by hand is noted with the levers that it began with" {
   tab.press_in("Front lever 1", "right")
   tab.pointer_up()
   expect notes(tab) == ["1 | 1A | 1/4 | 50 | 17"]
+}
+
+test "however the crank is turned, and whatever moves a lever meanwhile, the run keeps its gear" {
+  set_time_limit(120s)
+  is_by_hand = each(false, true)
+  (control, key, moved) = each(
+    ("Front lever 2", "left", "Front lever 1"),
+    ("Rear lever B", "left", "Rear lever A"),
+    ("Lane A driver", "enter", "Rear lever A"),
+    ("Try the lock", "enter", "Front lever 1"),
+  )
+  tab = open_tab("/")
+  build(tab, "24:16 15:12 30:18 20:32")
+  tab.click("1/4")
+  if is_by_hand {
+    sweep(tab, [0])
+    tab.pointer_down()
+    sweep(tab, [3])
+  } else {
+    tab.click("Turn the crank")
+  }
+
+  tab.press_in(control, key)
+  expect tab.is_checked(moved) and notes(tab) == []
+  if is_by_hand { tab.pointer_up() } else { wait(1s) }
+  expect notes(tab) == ["1 | 2B | 1/4 | 41 yours too | 12 yours too"]
 }
