@@ -1,10 +1,13 @@
 // The crank's motion, whether it's turned by the button or wound by hand.
 import ./dial { Notches, most_turns, notches_per_turn }
+import ./game { BoxId }
+import ./level { Setting }
 import ./puzzle { Run }
 import ./session
 
-// The pointer that's holding the crank, and how far round it is. Any other pointer is ignored.
-data Grip { pointer: Int, angle: F64 }
+// The pointer that's holding the crank, how far round it is, and the box and gear that it began in.
+// Any other pointer is ignored.
+data Grip { pointer: Int, angle: F64, box: BoxId, setting: Setting }
 
 type Motion = resting | turning(turns: F64) | winding(turns: F64, grip: Grip)
 
@@ -53,7 +56,8 @@ fn play_out(notches: Notches) {
 }
 
 pub fn grab(pointer: Int, angle: F64) {
-  if not @is_moving { @motion = :winding(0.0, Grip { pointer, angle }) }
+  if @is_moving { return }
+  @motion = :winding(0.0, Grip { pointer, angle, box: session.box_id, setting: session.levers })
 }
 
 fn grip_of(pointer: Int) -> Grip? {
@@ -69,11 +73,11 @@ pub fn wind(pointer: Int, angle: F64) {
 
 // Lets go of the crank, which makes a run unless it's still at zero.
 pub fn release(pointer: Int) -> Notches? {
-  if grip_of(pointer) is none { return none }
+  grip = try grip_of(pointer)
   wound = try @wound_notches
   @motion = :resting
   notches = try Notches.of(wound)
-  session.record(session.box_id, Run { setting: session.levers, notches })
+  session.record(grip.box, Run { setting: grip.setting, notches })
   notches
 }
 
