@@ -134,3 +134,14 @@ test "a dial's numerals and ticks follow the level's marks" {
   ticks = tab.attribute(css(`[aria-label="Road dial"] .ticks:not(.major)`), "d") else ""
   expect ticks.bytes.count(letter => letter == 'M') == 12
 }
+
+test "a save with the largest possible number doesn't leave its level stuck" {
+  tab = open_tab("/")
+  give_up(tab)
+  saved = tab.stored(:local, "gearbox") else ""
+  tab.store(:local, "gearbox", saved.replace(`"serial":1`, `"serial":9223372036854775807`))
+  tab.reload()
+  if tab.is_visible("Give up") { give_up(tab) }
+  tab.click("Another Club Run")
+  expect title(tab) == "Club Run · No. 2"
+}
