@@ -123,3 +123,40 @@ test "damage to one level's stars, to the last level or to a whole list spoils n
 test "text that isn't a save at all can't be read" {
   expect Progress.read(each("", "[]", "7", `{"games":[`)) is none
 }
+
+// The text with each of its numbers in turn replaced.
+fn with_each_number_as(text: Str, number: Str) -> List<Text> {
+  digits = ascii_set("0123456789")
+  var changed = List<Text>(), at = 0
+  while text.bytes[at..].find_in(digits) is some(offset) {
+    start = at + offset
+    at = text.bytes.skip(start, digits)
+    changed.push("{text[..start]}{number}{text[at..]}")
+  }
+
+  changed
+}
+
+test "whatever any one number in a save has become, every level can still be played on" {
+  number = each("-1", "0", "72057594037927936", "9223372036854775807")
+  texts = with_each_number_as(json.encode(sample()), number)
+  expect texts.size > 50
+  for text in texts {
+    var saved = Progress.read(text) else panic("the whole save was ignored")
+    for level in [Level.club_run, Level.hill_climb] {
+      played = copy saved.game(level)
+      id = played.box_id()
+      saved.play(id, :record(Run { setting: Setting {}, notches: 1200 }))
+      for peg, wheel in played.box.secret.wheels { saved.play(id, :fit(peg, wheel)) }
+
+      // Exchanging a lane's wheels makes a wrong train.
+      follower = played.box.secret.wheel(:front(0), :follower) else panic("the train is finished")
+      saved.play(id, :fit(Peg { lane: :front(0), role: :driver }, follower))
+      saved.play(id, :try_lock)
+      expect not played.is_sealed() or saved.game(level).wrong_tries == played.wrong_tries + 1
+      saved.play(id, :force_open)
+      saved.deal_after(id)
+      expect saved.game(level) == game.Game(level, id.serial + 1)
+    }
+  }
+}
