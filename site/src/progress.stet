@@ -30,8 +30,19 @@ pub fn Progress.new() -> Progress { Progress {} }
 data Parts { games: RawJson?, best: RawJson?, last_level: RawJson? }
 Parts is Json
 
+// Nobody plays this many boxes or tries, so a larger count is damage. It may have no room to go up.
+const largest_count = 1_000_000_000_000
+
 // Reads a save. A part that's damaged or breaks a claim is left out, and the others are kept.
 pub fn Progress.read(text: Str) -> Progress? {
+  var kept = try decode(text)
+  kept.games.retain(
+    (_, played) => 1 <= played.serial <= largest_count and played.wrong_tries <= largest_count
+  )
+  kept
+}
+
+fn decode(text: Str) -> Progress? {
   if json.try_decode<Progress>(text) is some(whole) { return whole }
   parts = try json.try_decode<Parts>(text)
   var kept = read_part("last_level", parts.last_level?.text() else "")

@@ -96,6 +96,8 @@ fn damaged(from: Str, to: Str) -> Progress {
 test "a game that breaks a rule is left out, and the rest of the save is kept" {
   (from, to) = each(
     (`"sealed"`, `"solved"`),
+    (`"serial":2`, `"serial":0`),
+    (`"serial":2`, `"serial":1000000000001`),
     (`"notches":77`, `"notches":0`),
     (`"rear":1},"notches":77`, `"rear":2},"notches":77`),
     (`"driver"},14]`, `"driver"},13]`),
