@@ -78,6 +78,24 @@ test "following the advice solves the first box within par" {
   expect tab.count(css(".awards .won")) == 3
 }
 
+test "the advice doesn't send a player to the lock with two lanes unmeasured" {
+  tab = open_tab("/")
+  crank(tab, 1)
+  crank(tab, 0, twelfths: 1)
+  build(tab, "16:24 12:15 30:18 20:32")
+  tab.click("Front lever 1")
+  tab.click("Rear lever A")
+  expect advises(tab, "Move both levers")
+}
+
+test "the advice doesn't ask for a smaller turn after the smallest" {
+  tab = open_tab("/")
+  crank(tab, 12)
+  expect advises(tab, "A smaller turn will show which")
+  crank(tab, 0, twelfths: 1)
+  expect advises(tab, "A turn in between will show which")
+}
+
 test "a sealed case shows nothing of its wheels but the readings" {
   // At 1A, a twelfth of a turn reads the same on 18:30 and 32:16 as on the builder's wheels.
   (builders, others) = ("16:24 15:12 30:18 20:32", "18:30 12:24 32:16 15:36")
