@@ -1,6 +1,6 @@
 // The line of advice above the case. It coaches the first level step by step, and introduces the
 // others.
-import ./deduction { Band, clues, possible }
+import ./deduction { Band, clues, possible, settling_turn }
 import ./game { Game }
 import ./level { Dial, Lane, Setting }
 
@@ -23,8 +23,9 @@ fn next_step(played: Game, setting: Setting) -> Text {
     return "There are no readings at {setting.label()} yet. Try 1/12 of a turn, and then a longer one."
   }
 
-  if Dial.all.any(which => bands(played, setting, which).size > 1) {
-    return "The dials don't count full turns, so several ratios fit. A smaller turn will show which is right."
+  if Dial.all.first_where(which => bands(played, setting, which).size > 1) is some(unclear) {
+    turn = settling_turn(clues(played, setting, unclear))
+    return "The dials don't count full turns, so several ratios fit. A {turn} will show which is right."
   }
 
   if bands(played, setting, :middle).any(band => band.width() > 0.1) {
@@ -40,11 +41,17 @@ fn fitting_step(played: Game, setting: Setting) -> Text {
     "Fit lane {front.label()} to match the middle dial. Its ratio is driver ÷ follower, and is negative since the wheels turn opposite ways."
   } else if not fits(played, setting, :road) {
     "The road dial turns at lane {front.label()} × lane {rear.label()}. Choose a peg in lane {rear.label()}, and fit the ratio that the chart asks for."
-  } else if played.built.is_complete(played.box.level) {
-    "Your train fits these readings. If the whole notebook agrees, try the lock."
-  } else {
+  } else if not played.built.is_complete(played.box.level) or has_unmeasured_lane(played) {
     "Your train fits at {setting.label()}. Move both levers, to measure the other two lanes at once."
+  } else if played.fault is some(fault) {
+    "Your train fits here, but the lock holds. Look again at {fault.setting.label()}, where a longer turn may show why."
+  } else {
+    "Your train fits these readings. If the whole notebook agrees, try the lock."
   }
+}
+
+fn has_unmeasured_lane(played: Game) -> Bool {
+  played.box.level.lanes().any(lane => not played.runs.any(run => run.setting.engages(lane)))
 }
 
 fn bands(played: Game, setting: Setting, which: Dial) -> List<Band> {

@@ -88,6 +88,17 @@ test "the advice doesn't send a player to the lock with two lanes unmeasured" {
   expect advises(tab, "Move both levers")
 }
 
+test "the advice doesn't send a player back to a lock that has just held" {
+  tab = open_tab("/")
+  crank(tab, 1)
+  crank(tab, 0, twelfths: 1)
+  build(tab, "16:24 12:15 30:18 20:32")
+  crank(tab, 1)
+  tab.click("Try the lock")
+  tab.click("Front lever 1")
+  expect advises(tab, "the lock holds. Look again at 2A")
+}
+
 test "the advice doesn't ask for a smaller turn after the smallest" {
   tab = open_tab("/")
   crank(tab, 12)

@@ -52,13 +52,7 @@ view Strip(which: Dial) {
 fn summary(readings: [Clue], bands: [Band]) -> Text {
   if readings.is_empty() { return "no readings yet" }
   if bands is [band] { return band.to_text() }
-  advice = if readings.any(clue => clue.notches == 1) {
-    "a turn in between"
-  } else {
-    "a smaller turn"
-  }
-
-  "{bands.size} ranges fit: try {advice}"
+  "{bands.size} ranges fit: try a {deduction.settling_turn(readings)}"
 }
 
 // What the chart says about one lane, for a screen that can't show the chart beside the tray.

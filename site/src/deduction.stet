@@ -153,6 +153,11 @@ pub proof fn the_truth_is_on_the_chart(played: Game, setting: Setting, which: Di
     .any(band => band.spans(played.box.ratio(setting, which)))
 }
 
+// The kind of run to suggest when several bands fit these readings.
+pub fn settling_turn(readings: [Clue]) -> Str {
+  if readings.any(clue => clue.notches == 1) { "turn in between" } else { "smaller turn" }
+}
+
 // What the rest of a train has to multiply `factor` by, to land in this band.
 pub fn Band.divided_by(self, factor: Fraction) -> Band {
   (a, b) = (@low.divided_by(factor), @high.divided_by(factor))
