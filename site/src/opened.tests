@@ -142,3 +142,11 @@ test "a forced case spins whichever train is shown, and waits to be asked if mot
   turned = angle(tab, `[data-shaft="crank"] .pointer`)
   expect turned > 90.0 and angle(tab, `[data-shaft="road"] .pointer`).is_near(turned / 2.0, 0.05)
 }
+
+test "the lock doesn't threaten a star that's already lost" {
+  tab = open_tab("/")
+  build(tab, "16:24 15:12 30:18 20:36")
+  tab.click("Try the lock")
+  tab.click("32 teeth")
+  expect lock_says(tab) == "Every lane is fitted. Another try costs nothing."
+}
