@@ -150,3 +150,19 @@ test "the lock doesn't threaten a star that's already lost" {
   tab.click("32 teeth")
   expect lock_says(tab) == "Every lane is fitted. Another try costs nothing."
 }
+
+test "the stars that the lock warns of are the stars that wrong tries cost" {
+  wrong_tries = each(0..4)
+  tab = open_tab("/")
+  build(tab, "16:24 15:12 30:18 20:32")
+  var warnings = 0
+  for _ in 0..wrong_tries {
+    tab.click("36 teeth")
+    if lock_says(tab).contains("costs a star") { warnings += 1 }
+    tab.click("Try the lock")
+    tab.click("32 teeth")
+  }
+
+  tab.click("Try the lock")
+  expect stars(tab) == 3 - warnings
+}
