@@ -14,8 +14,10 @@ pub view Lock() {
         "The lock holds. {fault_text(fault)}"
       } else if @unfinished > 0 {
         "{@unfinished.with_noun("lane", "lanes")} still to fit."
-      } else {
+      } else if @played.wrong_tries == 0 {
         "Every lane is fitted. A wrong try costs a star."
+      } else {
+        "Every lane is fitted. Another try costs nothing."
       }
     </p>
     <button class="ghost" on.click={await give_up()}>"Give up"</button>
