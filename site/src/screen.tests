@@ -80,3 +80,10 @@ fn step_to(tab: BrowserTab, peg: Str, key: Str) {
   expect tab.is_focused(peg)
   expect 0.0 < place.y + place.height / 2.0 < tab.bounding_box(css(".tray")).y
 }
+
+test "on a small phone, the case's controls stay on the screen" {
+  tab = open_tab("/")
+  tab.resize(320, 568)
+  button = tab.bounding_box("Turn the crank")
+  expect button.x + button.width <= 320.0
+}
