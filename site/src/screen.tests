@@ -1,6 +1,6 @@
 import test_tabs { BrowserTab, css, open_tab }
 import ./level { Level }
-import ./player { build, crank, go_to, lane_wheels }
+import ./player { build, crank, give_up, go_to, lane_wheels }
 import ./train
 
 with test_tabs
@@ -86,4 +86,21 @@ test "on a small phone, the case's controls stay on the screen" {
   tab.resize(320, 568)
   button = tab.bounding_box("Turn the crank")
   expect button.x + button.width <= 320.0
+}
+
+test "the largest box fits the window, sealed or open, at the narrowest width of each layout" {
+  set_time_limit(120s)
+  tab = open_tab("/")
+  go_to(tab, :grand_tour)
+  crank(tab, 99, twelfths: 11)
+  expect_fit(tab, css("html, .case, .paper, .tray"))
+  give_up(tab)
+  expect_fit(tab, css("html, .casing"))
+}
+
+fn expect_fit(tab: BrowserTab, parts: Str) {
+  for width in [320, 421, 701, 761, 1101, 1281] {
+    tab.resize(width, 800)
+    expect not tab.overflows_horizontally(parts)
+  }
 }
