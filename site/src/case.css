@@ -1,6 +1,6 @@
-.case { display: grid; gap: 12px; padding: 14px 22px 24px }
+.case { display: grid; grid-template-columns: minmax(0, 1fr); gap: 12px; padding: 14px 22px 24px }
 .instruments { display: grid; grid-template-columns: repeat(3, minmax(0, 1fr)); gap: 10px }
-.levers { display: flex; justify-content: space-evenly; gap: 8px }
+.levers { display: flex; min-width: 0; justify-content: space-evenly; gap: 8px }
 
 figure { margin: 0; user-select: none }
 .handle { cursor: grab; touch-action: none }
@@ -20,5 +20,7 @@ form { display: grid; gap: 8px; max-width: none }
 
 @media (max-width: 420px) {
   .case { padding-inline: 12px }
+  .amount input { width: 3rem }
+  .amount button { padding-inline: 4px }
   figcaption b { font-size: 1.05rem }
 }

@@ -13,7 +13,7 @@
 .won:nth-child(2) .star { animation-delay: 0.9s }
 .won:nth-child(3) .star { animation-delay: 1.2s }
 
-.casing { display: grid; gap: 12px; padding: 14px 22px }
+.casing { display: grid; grid-template-columns: minmax(0, 1fr); gap: 12px; padding: 14px 22px }
 
 .interior {
   position: relative;
