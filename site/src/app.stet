@@ -6,6 +6,7 @@ import ./bench { Bench }
 import ./bicycle { Bicycle }
 import ./case { SealedCase }
 import ./chart { Chart }
+import ./game
 import ./help { Help }
 import ./instruments { Metals }
 import ./levels { LevelTabs }
@@ -18,6 +19,8 @@ import ./session
 claim before progress.Progress.play(_, _, move) {
   move != :force_open or dialog.confirm returned true
 }
+
+claim never uses game.Game.force_open except [progress.Progress.play]
 
 view Page() {
   <div class="page dark">

@@ -52,6 +52,11 @@ pub fn clues(played: Game, setting: Setting, which: Dial) -> List<Clue> {
       and (run.setting.rear == setting.rear or which != :road)
   )
 
+  // None is a closer reading than the dial gave, or of a run that wasn't made.
+  claim every clue in result {
+    clue.marks == played.box.level.marks and played.runs.any(run => run.notches == clue.notches)
+  }
+
   played.runs
     .filter(
       run => run.setting.front == setting.front and (which == :middle or run.setting == setting)

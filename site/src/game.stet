@@ -60,11 +60,27 @@ pub fn Game.is_sealed(self) -> Bool { @outcome == :sealed }
 
 pub fn Game.play(edit self, move: Move) {
   // Only a run can cost the star for par, only the lock can win, and only giving up can lose.
-  claim @runs == old @runs or (move is :record(run) and @runs == old @runs + [run])
+  claim @runs == old @runs
+    or (move is :record(run) and not old @runs.has(run) and @runs == old @runs + [run])
   claim move == :try_lock or @wrong_tries == old @wrong_tries
   claim @outcome == old @outcome
     or (move == :try_lock and @outcome == :solved)
     or (move == :force_open and @outcome == :forced)
+
+  // The player's wheels stay where they are, unless the move is about a wheel.
+  claim move is :fit(_, _) | :remove(_) or identical(@built, old @built)
+
+  // No move on a sealed case is ignored, or taken for another.
+  claim if old @outcome == :sealed {
+    match move {
+      :record(run) => @runs.has(run) == @box.level.allows(run.setting)
+      :fit(peg, wheel) => not old @can_fit(peg, wheel) or @built.wheels.get(peg) == wheel
+      :remove(peg) => not @built.wheels.has(peg)
+      :try_lock =>
+        (@outcome == :solved) == (@built.is_complete(@box.level) and @box.is_matched_by(@built))
+      :force_open => @outcome == :forced
+    }
+  }
 
   match move {
     :record(run) => @record(run)

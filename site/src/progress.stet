@@ -74,7 +74,11 @@ pub fn Progress.game(self, level: Level) -> Game {
 
 pub fn Progress.stars(self, level: Level) -> Stars { @best.get(level) else 0 }
 
-pub fn Progress.visit(edit self, level: Level) { @last_level = level }
+pub fn Progress.visit(edit self, level: Level) {
+  claim identical(self, Progress { ..old self, last_level: level })
+
+  @last_level = level
+}
 
 // Makes a move on the box that the player meant it for. If another tab has replaced that box, the
 // move is dropped.
