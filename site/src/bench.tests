@@ -19,11 +19,11 @@ test "two picks fill a lane, and a third replaces its follower" {
   expect tab.texts(css(`.spare[aria-pressed="true"] span`)) == ["30", "36"]
 }
 
-test "a wheel goes back when it's picked again, or when Delete is pressed on its peg" {
+test "a wheel goes back when it's picked again, or when Delete or Backspace is pressed on its peg" {
   tab = open_tab("/")
   build(tab, "30:20 12:15")
   tab.click("30 teeth")
-  tab.press_in("Lane 2 follower", "delete")
+  tab.press_in("Lane 2 follower", each("delete", "backspace"))
   expect lane_wheels(tab, "1") == "20" and lane_wheels(tab, "2") == "12"
 }
 

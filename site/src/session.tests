@@ -119,3 +119,12 @@ test "each tab stays at its own level, and plays only the box there" {
   expect title(first) == "Club Run · No. 1" and notes(first) == ["1 | 1A | 1 | 20 | 7"]
   expect title(second) == "Grand Tour · No. 1" and notes(second) == ["1 | 3A | 1 | 8 | 1"]
 }
+
+test "two tabs whose cranks stop at the same moment both have their runs noted" {
+  (first, second) = (open_tab("/"), open_tab("/"))
+  second.click("Front lever 2")
+  first.click("Turn the crank")
+  second.click("Turn the crank")
+  wait(3s)
+  expect notes(first).size == 2 and notes(second) == notes(first)
+}
