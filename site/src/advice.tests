@@ -1,8 +1,91 @@
+import ./dial { Notches, amount_text }
+import ./helpers { train_of }
+import ./level { Level }
 import ./puzzle { Run }
 import ./train { Peg }
-import ./dial
 
-table Amount | notches: dial.Notches {
+fn levers(label: Str) -> Setting {
+  Level.club_run.settings().first_where(setting => setting.label() == label)
+    else panic("a Club Run has no such setting")
+}
+
+// A Club Run after these runs, each as its levers and its twelfths of a turn.
+fn game_with(serial: Int, runs: [(Str, Notches)], train: Str) -> Game {
+  var played = Game(:club_run, serial)
+  for (label, notches) in runs { played.record(Run { setting: levers(label), notches }) }
+  for peg, wheel in train_of(:club_run, train).wheels { played.fit(peg, wheel) }
+  played
+}
+
+fn suggests_lock(words: Str) -> Bool { words.lower_ascii().contains("try the lock") }
+
+fn named_run(words: Str) -> Run? {
+  setting = try Level.club_run.settings().first_where(it => words.contains(" at {it.label()}"))
+  for notches in 1..=1200 {
+    if words.contains("Try {amount_text(notches)} at ") { return Run { setting, notches } }
+  }
+
+  none
+}
+
+fn tells_apart(played: Game, run: Run, other: Str) -> Bool {
+  Dial.all.any(
+    which => played.box.prediction(played.built, run, which)
+      != played.box.prediction(train_of(:club_run, other), run, which)
+  )
+}
+
+test "while other wheels fit, the coach names a run that tells them apart, whichever is right" {
+  (wrong, right) = ("16:24 36:32 30:18 15:20", "16:24 15:12 30:18 20:32")
+  (fitted, other) = each((wrong, right), (right, wrong))
+  played = game_with(1, [("1A", 1), ("1A", 12), ("2B", 1)], fitted)
+  words = advice(played, levers("1A"))
+  expect not suggests_lock(words) and words.contains("other wheels fit too")
+  expect named_run(words) is some(run) and tells_apart(played, run, other)
+}
+
+test "the coach names the levers of the earliest run that disagrees" {
+  runs: List<(Str, Notches)> = [("1A", 1), ("1A", 12), ("2B", 1), ("2B", 24), ("1B", 12)]
+  played = game_with(1, runs[..each(4, 5)], "16:24 36:32 30:18 15:20")
+  words = advice(played, levers("1A"))
+  expect not suggests_lock(words) and words.contains("disagrees with a run at 2B")
+}
+
+test "with no rival the coach suggests the lock at every setting, though equal wheels would do" {
+  var played =
+    game_with(1, [("1A", 1), ("1A", 12), ("2B", 1), ("2B", 24)], "24:36 15:12 30:18 20:32")
+  expect suggests_lock(advice(played, levers(each("1A", "1B", "2A", "2B"))))
+  played.try_lock()
+  expect played.stars() == 3
+}
+
+test "the coach looks to another setting if no run at this one tells a rival apart" {
+  var played =
+    game_with(118, [("1A", 1), ("1A", 12), ("2B", 1), ("2B", 12)], "20:18 24:30 36:32 40:12")
+  rival = "36:32 24:30 20:18 40:12"
+  words = advice(played, levers("2B"))
+  expect not suggests_lock(words)
+  expect named_run(words) is some(run)
+    and run.setting != levers("2B")
+    and tells_apart(played, run, rival)
+
+  longer = Run { setting: levers("1A"), notches: 24 }
+  played.record(longer)
+  expect played.box.reading(longer, :middle) == 47
+  expect played.box.prediction(train_of(:club_run, rival), longer, :middle) == 45
+  expect suggests_lock(advice(played, levers("2B")))
+}
+
+test "the coach asks for two turns, which are enough in each of the first 300 boxes" {
+  expect advice(game_with(1, [("1A", 1)], ""), levers("1A")).contains("Try two turns")
+  for serial in 1..=300 {
+    var played = game_with(serial, [("1A", 1), ("1A", 24), ("2B", 1), ("2B", 24)], "")
+    for peg, wheel in copy played.box.secret.wheels { played.fit(peg, wheel) }
+    expect suggests_lock(advice(played, levers("2B")))
+  }
+}
+
+table Amount | notches: Notches {
   smallest   | 1
   short      | 12
   long       | 144

@@ -3,7 +3,7 @@ import json
 import test_tabs { BrowserTab, css, open_tab, role, wait }
 import ./deal { deal }
 import ./helpers { puzzle_of, train_of }
-import ./player { build, crank, dials, give_up, lane_wheels }
+import ./player { build, crank, dials, give_up, lane_wheels, notes }
 
 with test_tabs
 
@@ -76,6 +76,37 @@ test "following the advice solves the first box within par" {
   expect advises(tab, "try the lock")
   tab.click("Try the lock")
   expect tab.count(css(".awards .won")) == 3
+}
+
+test "the advice holds a player back from the lock until no other wheels fit" {
+  tab = open_tab("/")
+  crank(tab, 0, twelfths: 1)
+  crank(tab, 1)
+  build(tab, "16:24 36:32 30:18 15:20")
+  crank(tab, 0, twelfths: 1)
+  set_levers(tab, "1", "A")
+  expect advises(tab, "other wheels fit too. Try 2 turns at 2B")
+
+  set_levers(tab, "2", "B")
+  crank(tab, 2)
+  expect notes(tab)[0] == "4 | 2B | 2 | 30 yours 45 | 34 yours 41"
+  set_levers(tab, "1", "A")
+  expect advises(tab, "disagrees with a run at 2B")
+
+  for wheel in [16, 24, 36, 32, 15, 20] { tab.click("{wheel} teeth") }
+  build(tab, "24:36 15:12 - 20:32")
+  for (front, rear) in [("1", "A"), ("1", "B"), ("2", "A"), ("2", "B")] {
+    set_levers(tab, front, rear)
+    expect advises(tab, "try the lock")
+  }
+
+  tab.click("Try the lock")
+  expect tab.count(css(".awards .won")) == 3
+}
+
+fn set_levers(tab: BrowserTab, front: Str, rear: Str) {
+  tab.click("Front lever {front}")
+  tab.click("Rear lever {rear}")
 }
 
 test "the advice doesn't send a player to the lock with two lanes unmeasured" {
