@@ -2,7 +2,7 @@ import ./dial { Notches, amount_text }
 import ./helpers { train_of }
 import ./level { Level }
 import ./puzzle { Run }
-import ./train { Peg }
+import ./train { Peg, Teeth }
 
 fn levers(label: Str) -> Setting {
   Level.club_run.settings().first_where(setting => setting.label() == label)
@@ -88,23 +88,21 @@ test "the coach asks for two turns, which are enough in each of the first 300 bo
 table Amount | notches: Notches {
   smallest   | 1
   short      | 12
+  double     | 24
   long       | 144
 }
 
 data Turn { is_lane_2: Bool, is_lane_b: Bool, amount: Amount }
 
+fn Turn.run(self) -> Run {
+  setting = Setting { front: if @is_lane_2 { 1 } else { 0 }, rear: if @is_lane_b { 1 } else { 0 } }
+  Run { setting, notches: @amount.notches }
+}
+
 // The builder's train is on the bench, perhaps with the wheels of one lane exchanged.
 fn game_after(serial: Int, turns: [Turn], spoiled: u8) -> Game {
   var played = Game(:club_run, serial)
-  for turn in turns {
-    setting = Setting {
-      front: if turn.is_lane_2 { 1 } else { 0 },
-      rear: if turn.is_lane_b { 1 } else { 0 },
-    }
-
-    played.record(Run { setting, notches: turn.amount.notches })
-  }
-
+  for turn in turns { played.record(turn.run()) }
   for peg, wheel in copy played.box.secret.wheels { played.fit(peg, wheel) }
   if played.box.level.lanes().get(spoiled % 5) is some(lane) {
     follower = played.built.wheel(lane, :follower) else panic("the train is finished")
@@ -132,5 +130,109 @@ test "the coach only suggests a step that can be taken, and can help" (
     if words.contains("smaller turn") { expect not played.runs.has(Run { setting, notches: 1 }) }
     if words.contains("no readings") { expect played.runs.all(run => run.setting != setting) }
     if words.contains("Move both levers") { expect not is_all_measured }
+  }
+}
+
+// A slow model of a Club Run, which shares no sums with the game. A train is its eight wheels, with
+// each lane's driver before its follower.
+type Wheels = [Int; 8]
+
+fn model_ratios(wheels: Wheels, setting: Setting) -> [(Int, Int); 2] {
+  (front, rear) = (2 * setting.front, 4 + 2 * setting.rear)
+  [
+    (-wheels[front], wheels[front + 1]),
+    (wheels[front] * wheels[rear], wheels[front + 1] * wheels[rear + 1]),
+  ]
+}
+
+fn model_mark(ratio: (Int, Int), notches: Int) -> Int {
+  (10 * ratio.0 * notches + ratio.1).floor_div(2 * ratio.1).floor_mod(60)
+}
+
+fn model_dials(wheels: Wheels, run: Run) -> (Int, Int) {
+  ratios = model_ratios(wheels, run.setting)
+  (model_mark(ratios[0], run.notches), model_mark(ratios[1], run.notches))
+}
+
+fn model_differs(a: Wheels, b: Wheels) -> Bool {
+  [0, 2, 4, 6].any(at => a[at] * b[at + 1] != b[at] * a[at + 1])
+}
+
+// Tries all 362,880 ways to finish a train from the tray.
+fn model_fitting(played: Game) -> List<Wheels> {
+  seen = played.runs.map(
+    run => (run, (played.box.reading(run, :middle), played.box.reading(run, :road)))
+  )
+  var found = List<Wheels>(), order = played.box.tray.map(wheel => Int(wheel))
+  arrange(edit order, 0, seen, edit found)
+  found
+}
+
+fn arrange(
+  edit order: List<Int>,
+  placed: Int,
+  seen: [(Run, (Int, Int))],
+  edit found: List<Wheels>,
+) {
+  if placed == 8 {
+    wheels = [order[0], order[1], order[2], order[3], order[4], order[5], order[6], order[7]]
+    if seen.all(((run, dials)) => model_dials(wheels, run) == dials) { found.push(wheels) }
+    return
+  }
+
+  for next in placed..order.size {
+    order.swap(placed, next)
+    arrange(edit order, placed + 1, seen, edit found)
+    order.swap(placed, next)
+  }
+}
+
+fn fit_all(edit played: Game, wheels: Wheels) {
+  for at, peg in train.pegs(:club_run) {
+    played.fit(peg, Teeth.of(wheels[at]) else panic("that's no size for a wheel"))
+  }
+}
+
+// The player measures every lane, fits any train that agrees so far, and perhaps makes more runs.
+test "the coach suggests the lock just when a search of every train finds no rival" (
+  serial: u16,
+  first: Turn,
+  before: [Turn; 3],
+  after: [Turn; 3],
+  counts: (u8, u8),
+  choice: u16,
+) {
+  set_time_limit(120s)
+  var played = Game(:club_run, serial)
+  opposite = Turn {
+    is_lane_2: not first.is_lane_2,
+    is_lane_b: not first.is_lane_b,
+    amount: :smallest,
+  }
+
+  for turn in [first, opposite] + before[..counts.0 % 4] { played.record(turn.run()) }
+  candidates = model_fitting(played)
+  own = candidates[choice % candidates.size]
+  fit_all(edit played, own)
+  for turn in after[..counts.1 % 4] { played.record(turn.run()) }
+
+  fitting = model_fitting(played)
+  rivals = fitting.filter(other => model_differs(own, other))
+  upset = played.runs.first_where(run => model_dials(own, run) != model_dials(fitting[0], run))
+  var tried = copy played
+  tried.try_lock()
+  for setting in played.box.level.settings() {
+    words = advice(played, setting)
+    if suggests_lock(words) { expect tried.outcome == :solved }
+    expect suggests_lock(words) == (upset is none and rivals.is_empty())
+    if words.contains("disagrees") {
+      expect upset is some(run) and words.contains("a run at {run.setting.label()}")
+    }
+
+    if words.contains("other wheels") {
+      expect upset is none
+        and named_run(words) is some(run)
+        and rivals.any(rival => model_dials(rival, run) != model_dials(own, run))
+    }
   }
 }
