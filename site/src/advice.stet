@@ -1,12 +1,15 @@
 // The line of advice above the case. It coaches the first level step by step, and introduces the
 // others.
 import ./deduction { Band, clues, possible, settling_turn }
+import ./dial { amount_text }
 import ./game { Game }
 import ./level { Dial, Lane, Setting }
+import ./puzzle { Run }
+import ./rival { Evidence }
 
 pub fn advice(played: Game, setting: Setting) -> Text {
   match played.box.level {
-    :club_run => next_step(played, setting)
+    :club_run => next_step(played, setting).words(played, setting)
     :hill_climb => "Some lanes now hide an idler, a small wheel between the two that makes their ratio positive. Its size doesn't matter."
     :time_trial => "There's a third front lane, and the wheels come in any size. Build up from small turns to long ones to tell close ratios apart."
     :classic => "A final drive is always in gear, and has no dial before it. Any wheels will do, so long as each rear lane × final comes out right."
@@ -14,39 +17,69 @@ pub fn advice(played: Game, setting: Setting) -> Text {
   }
 }
 
-fn next_step(played: Game, setting: Setting) -> Text {
-  if played.runs.is_empty() {
-    return "An eccentric builder sealed this bicycle's gears in a case. Turn the crank, read the dials, and build a train that matches."
+type Step =
+  | begin
+  | measure_here
+  | settle(Dial)
+  | measure_closely
+  | fit_front
+  | fit_rear
+  | measure_others
+  | heed_lock(Setting)
+  | recheck(Run)
+  | tell_apart(Run)
+  | try_lock
+
+fn next_step(played: Game, setting: Setting) -> Step {
+  require played.box.level == :club_run
+
+  if not played.built.is_complete(played.box.level) {
+    return step_at(played, setting) else :measure_others
   }
 
-  if clues(played, setting, :road).is_empty() {
-    return "There are no readings at {setting.label()} yet. Try 1/12 of a turn, and then a longer one."
-  }
-
-  if Dial.all.first_where(which => bands(played, setting, which).size > 1) is some(unclear) {
-    turn = settling_turn(clues(played, setting, unclear))
-    return "The dials don't count full turns, so several ratios fit. A {turn} will show which is right."
-  }
-
-  if bands(played, setting, :middle).any(band => band.width() > 0.1) {
-    return "A small turn is hard to read closely. Try a whole turn or two, to narrow the gold band on the chart."
-  }
-
-  fitting_step(played, setting)
+  last = last_step(Evidence.of(played))
+  if last == :try_lock { last } else { step_at(played, setting) else last }
 }
 
-fn fitting_step(played: Game, setting: Setting) -> Text {
+// What's to be done before a finished train is judged by the whole notebook, if anything.
+fn step_at(played: Game, setting: Setting) -> Step? {
+  if played.runs.is_empty() { return :begin }
+  if clues(played, setting, :road).is_empty() { return :measure_here }
+  if Dial.all.first_where(which => bands(played, setting, which).size > 1) is some(unclear) {
+    return :settle(unclear)
+  }
+
+  if bands(played, setting, :middle).any(band => band.width() > 0.1) { return :measure_closely }
+  if not fits(played, setting, :middle) { return :fit_front }
+  if not fits(played, setting, :road) { return :fit_rear }
+  if has_unmeasured_lane(played) { return :measure_others }
+  played.fault.map(fault => Step.heed_lock(fault.setting))
+}
+
+fn last_step(seen: Evidence) -> Step {
+  require seen.level == :club_run
+
+  if seen.first_disagreement() is some(run) { return :recheck(run) }
+  if seen.find_rival() is some(rival) { :tell_apart(seen.telling_run(rival)) } else { :try_lock }
+}
+
+fn Step.words(self, played: Game, setting: Setting) -> Text {
   (front, rear) = (Lane.front(setting.front), Lane.rear(setting.rear))
-  if not fits(played, setting, :middle) {
-    "Fit lane {front.label()} to match the middle dial. Its ratio is driver ÷ follower, and is negative since the wheels turn opposite ways."
-  } else if not fits(played, setting, :road) {
-    "The road dial turns at lane {front.label()} × lane {rear.label()}. Choose a peg in lane {rear.label()}, and fit the ratio that the chart asks for."
-  } else if not played.built.is_complete(played.box.level) or has_unmeasured_lane(played) {
-    "Your train fits at {setting.label()}. Move both levers, to measure the other two lanes at once."
-  } else if played.fault is some(fault) {
-    "Your train fits here, but the lock holds. Look again at {fault.setting.label()}, where a longer turn may show why."
-  } else {
-    "Your train fits these readings. If the whole notebook agrees, try the lock."
+  match self {
+    :begin => "An eccentric builder sealed this bicycle's gears in a case. Turn the crank, read the dials, and build a train that matches."
+    :measure_here =>
+      "There are no readings at {setting.label()} yet. Try 1/12 of a turn, and then a longer one."
+    :settle(which) => "The dials don't count full turns, so several ratios fit. A {settling_turn(clues(played, setting, which))} will show which is right."
+    :measure_closely =>
+      "A small turn is hard to read closely. Try two turns, to narrow the gold band on the chart."
+    :fit_front => "Fit lane {front.label()} to match the middle dial. Its ratio is driver ÷ follower, and is negative since the wheels turn opposite ways."
+    :fit_rear => "The road dial turns at lane {front.label()} × lane {rear.label()}. Choose a peg in lane {rear.label()}, and fit the ratio that the chart asks for."
+    :measure_others => "Your train fits at {setting.label()}. Move both levers, to measure the other two lanes at once."
+    :heed_lock(faulty) => "Your train fits here, but the lock holds. Look again at {faulty.label()}, where a longer turn may show why."
+    :recheck(run) => "Your train fits here, but it disagrees with a run at {run.setting.label()}. Move the levers there, and look at the chart."
+    :tell_apart(run) => "Your train fits the notebook, but other wheels fit too. Try {amount_text(run.notches)} at {run.setting.label()}, where some of them would read differently."
+    :try_lock =>
+      "Your train fits the whole notebook, and no other ratios from the tray do, so try the lock."
   }
 }
 

@@ -70,7 +70,7 @@ test "following the advice solves the first box within par" {
   tab.click("Rear lever B")
   expect advises(tab, "no readings at 2B")
   crank(tab, 0, twelfths: 1)
-  expect advises(tab, "Try a whole turn or two")
+  expect advises(tab, "Try two turns")
   crank(tab, 2)
   build(tab, "- 15:12 - 20:32")
   expect advises(tab, "try the lock")
