@@ -39,7 +39,9 @@ fn Evidence.mark(self, built: Train, run: Run, which: Dial) -> Int? {
 pub fn Evidence.find_rival(self) -> Train? {
   require @level.idlers == 0
 
-  @finish(Train(), @level.lanes())
+  // Any wheels will do in a lane with no runs, so it waits for those that the others leave.
+  lanes = @level.lanes().sorted_by(lane => not @notes.any(note => note.run.setting.engages(lane)))
+  @finish(Train(), lanes)
 }
 
 // Fits these lanes in every way, and drops a train as soon as a run rules it out.
