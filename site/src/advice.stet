@@ -5,7 +5,8 @@ import ./dial { amount_text }
 import ./game { Game }
 import ./level { Dial, Lane, Setting }
 import ./puzzle { Run }
-import ./rival { Evidence }
+import ./rival { Evidence, agrees_with, fits_notebook, is_rival, read_differently }
+import ./train { Train }
 
 pub fn advice(played: Game, setting: Setting) -> Text {
   match played.box.level {
@@ -30,19 +31,50 @@ type Step =
   | tell_apart(Run)
   | try_lock
 
+spec fn is_certain(played: Game) -> Bool {
+  fits_notebook(played, played.built) and every other: Train { not is_rival(played, other) }
+}
+
+// What the coach says about the notebook and the train is so.
+spec fn Step.is_true_of(self, played: Game) -> Bool {
+  match self {
+    :recheck(run) => any at in 0..played.runs.size {
+      played.runs[at] == run
+        and not agrees_with(played, played.built, run)
+        and every earlier in played.runs[..at] { agrees_with(played, played.built, earlier) }
+    }
+    :tell_apart(run) => fits_notebook(played, played.built)
+      and played.box.level.allows(run.setting)
+      and any other: Train {
+        is_rival(played, other) and read_differently(played, other, run)
+      }
+    else => true
+  }
+}
+
 fn next_step(played: Game, setting: Setting) -> Step {
   require played.box.level == :club_run
+  claim (result == :try_lock) == is_certain(played)
+  claim result.is_true_of(played)
 
+  // If the coach says to try the lock, the lock opens.
+  claim if result == :try_lock {
+    played.built.is_complete(played.box.level) and played.box.is_matched_by(played.built)
+  }
+
+  proof rival.no_rival_means_a_match(played)
   if not played.built.is_complete(played.box.level) {
     return step_at(played, setting) else :measure_others
   }
 
-  last = last_step(Evidence.of(played))
+  last = last_step(played)
   if last == :try_lock { last } else { step_at(played, setting) else last }
 }
 
 // What's to be done before a finished train is judged by the whole notebook, if anything.
 fn step_at(played: Game, setting: Setting) -> Step? {
+  claim result is not some(:try_lock | :recheck(_) | :tell_apart(_))
+
   if played.runs.is_empty() { return :begin }
   if clues(played, setting, :road).is_empty() { return :measure_here }
   if Dial.all.first_where(which => bands(played, setting, which).size > 1) is some(unclear) {
@@ -56,11 +88,14 @@ fn step_at(played: Game, setting: Setting) -> Step? {
   played.fault.map(fault => Step.heed_lock(fault.setting))
 }
 
-fn last_step(seen: Evidence) -> Step {
-  require seen.level == :club_run
+fn last_step(played: Game) -> Step {
+  proved require played.box.level == :club_run and played.built.is_complete(played.box.level)
+  claim (result == :try_lock) == is_certain(played) and result.is_true_of(played)
 
+  seen = Evidence.of(played)
+  proof rival.the_evidence_is_enough(played)
   if seen.first_disagreement() is some(run) { return :recheck(run) }
-  if seen.find_rival() is some(rival) { :tell_apart(seen.telling_run(rival)) } else { :try_lock }
+  if seen.find_rival() is some(other) { :tell_apart(seen.telling_run(other)) } else { :try_lock }
 }
 
 fn Step.words(self, played: Game, setting: Setting) -> Text {
