@@ -18,6 +18,38 @@ pub fn advice(played: Game, setting: Setting) -> Text {
   }
 }
 
+// The coach knows only the tray, the notebook, the player's train and what the lock has said.
+pub proof fn alike_games_get_the_same_advice(a: Game, b: Game, setting: Setting) {
+  require a.box.level == b.box.level and a.box.tray == b.box.tray and a.runs == b.runs
+  require every run in a.runs {
+    every which: Dial { a.box.reading(run, which) == b.box.reading(run, which) }
+  }
+
+  require identical(a.built, b.built) and a.fault == b.fault
+  claim if advice(a, setting) returns ours {
+    if advice(b, setting) returns theirs { ours == theirs }
+  }
+
+  prove identical(Evidence.of(a), Evidence.of(b))
+  prove clues(a, setting, :middle) == clues(b, setting, :middle)
+  prove clues(a, setting, :road) == clues(b, setting, :road)
+  prove if step_at(a, setting) returns ours {
+    if step_at(b, setting) returns theirs { ours == theirs }
+  }
+
+  prove if a.box.level == :club_run and a.built.is_complete(:club_run) {
+    if last_step(a) returns ours {
+      if last_step(b) returns theirs { ours == theirs }
+    }
+  }
+
+  prove if a.box.level == :club_run {
+    if next_step(a, setting) returns ours {
+      if next_step(b, setting) returns theirs { ours == theirs }
+    }
+  }
+}
+
 type Step =
   | begin
   | measure_here

@@ -3,7 +3,7 @@ import ./dial { Marks, Notches, is_nearest, marks_passed, notches_per_turn, posi
 import ./fraction { Fraction }
 import ./game { Game }
 import ./level { Dial, Setting }
-import ./puzzle { top_speed }
+import ./puzzle { Run, top_speed }
 
 // The ratios from `low` up to `high`, which is left out.
 pub data Band { low: Fraction, high: Fraction }
@@ -57,15 +57,23 @@ pub fn clues(played: Game, setting: Setting, which: Dial) -> List<Clue> {
     clue.marks == played.box.level.marks and played.runs.any(run => run.notches == clue.notches)
   }
 
-  played.runs
-    .filter(
-      run => run.setting.front == setting.front and (which == :middle or run.setting == setting)
-    )
-    .map(run => Clue {
-      notches: run.notches,
-      marks: played.box.level.marks,
-      mark: played.box.reading(run, which),
-    })
+  // They're just what the notebook says.
+  spec runs = runs_bearing_on(played.runs, setting, which)
+  claim result.size == runs.size and every at, clue in result {
+    clue.notches == runs[at].notches and clue.mark == played.box.reading(runs[at], which)
+  }
+
+  runs_bearing_on(played.runs, setting, which).map(run => Clue {
+    notches: run.notches,
+    marks: played.box.level.marks,
+    mark: played.box.reading(run, which),
+  })
+}
+
+fn runs_bearing_on(runs: [Run], setting: Setting, which: Dial) -> List<Run> {
+  runs.filter(
+    run => run.setting.front == setting.front and (which == :middle or run.setting == setting)
+  )
 }
 
 // The ratios that would have carried the needle past this many marks, to the nearest one.
