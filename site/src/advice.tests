@@ -85,6 +85,12 @@ test "the coach asks for two turns, which are enough in each of the first 300 bo
   }
 }
 
+test "with every lane measured, the coach names a lane that's still to fit" {
+  played = game_with(1, [("1A", 1), ("1A", 12), ("2B", 1), ("2B", 24)], "16:24 - 30:18")
+  words = advice(played, levers("1A"))
+  expect words.contains("lane 2 is still to fit") and not words.contains("measure")
+}
+
 table Amount | notches: Notches {
   smallest   | 1
   short      | 12
