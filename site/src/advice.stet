@@ -70,6 +70,9 @@ spec fn is_certain(played: Game) -> Bool {
 // What the coach says about the notebook and the train is so.
 spec fn Step.is_true_of(self, played: Game) -> Bool {
   match self {
+    :measure_others => any lane: Lane {
+      played.box.level.has_lane(lane) and every run in played.runs { not run.setting.engages(lane) }
+    }
     :recheck(run) => any at in 0..played.runs.size {
       played.runs[at] == run
         and not agrees_with(played, played.built, run)

@@ -124,8 +124,13 @@ test "the coach only suggests a step that can be taken, and can help" (
   count: u8,
   spoiled: u8,
   is_tried: Bool,
+  emptied: [u8; 2],
 ) {
   var played = game_after(serial, turns[..count % 9], spoiled)
+  for at in emptied {
+    if train.pegs(:club_run).get(at % 24) is some(peg) { played.remove(peg) }
+  }
+
   if is_tried { played.try_lock() }
   if not played.is_sealed() { return }
   is_all_measured =
@@ -136,6 +141,15 @@ test "the coach only suggests a step that can be taken, and can help" (
     if words.contains("smaller turn") { expect not played.runs.has(Run { setting, notches: 1 }) }
     if words.contains("no readings") { expect played.runs.all(run => run.setting != setting) }
     if words.contains("Move both levers") { expect not is_all_measured }
+    if words.contains("still to fit") {
+      expect played.box.level.lanes().any(
+        lane => words.contains("lane {lane.label()} is")
+          and not played.built.has_pair(lane)
+          and played.runs.any(
+            run => run.setting.engages(lane) and words.contains("to {run.setting.label()}")
+          )
+      )
+    }
   }
 }
 
