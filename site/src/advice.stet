@@ -58,6 +58,7 @@ type Step =
   | fit_front
   | fit_rear
   | measure_others
+  | fit_other(Lane, Setting)
   | heed_lock(Setting)
   | recheck(Run)
   | tell_apart(Run)
@@ -73,6 +74,10 @@ spec fn Step.is_true_of(self, played: Game) -> Bool {
     :measure_others => any lane: Lane {
       played.box.level.has_lane(lane) and every run in played.runs { not run.setting.engages(lane) }
     }
+    :fit_other(lane, measured_at) => played.box.level.has_lane(lane)
+      and not played.built.has_pair(lane)
+      and measured_at.engages(lane)
+      and played.runs.any(run => run.setting == measured_at)
     :recheck(run) => any at in 0..played.runs.size {
       played.runs[at] == run
         and not agrees_with(played, played.built, run)
@@ -98,17 +103,21 @@ fn next_step(played: Game, setting: Setting) -> Step {
   }
 
   proof rival.no_rival_means_a_match(played)
-  if not played.built.is_complete(played.box.level) {
-    return step_at(played, setting) else :measure_others
+  if played.box.level.lanes().first_where(lane => not played.built.has_pair(lane)) is some(lane) {
+    return step_at(played, setting) else :fit_other(lane, first_run_of(played, lane).setting)
   }
 
   last = last_step(played)
   if last == :try_lock { last } else { step_at(played, setting) else last }
 }
 
-// What's to be done before a finished train is judged by the whole notebook, if anything.
+// The steps that come first. There's none once the train fits here, every lane has been measured,
+// and the lock has no complaint.
 fn step_at(played: Game, setting: Setting) -> Step? {
-  claim result is not some(:try_lock | :recheck(_) | :tell_apart(_))
+  claim match result {
+    some(step) => step != :try_lock and step.is_true_of(played)
+    none => not has_unmeasured_lane(played)
+  }
 
   if played.runs.is_empty() { return :begin }
   if clues(played, setting, :road).is_empty() { return :measure_here }
@@ -145,12 +154,19 @@ fn Step.words(self, played: Game, setting: Setting) -> Text {
     :fit_front => "Fit lane {front.label()} to match the middle dial. Its ratio is driver ÷ follower, and is negative since the wheels turn opposite ways."
     :fit_rear => "The road dial turns at lane {front.label()} × lane {rear.label()}. Choose a peg in lane {rear.label()}, and fit the ratio that the chart asks for."
     :measure_others => "Your train fits at {setting.label()}. Move both levers, to measure the other two lanes at once."
+    :fit_other(lane, measured_at) => "Your train fits at {setting.label()}, but lane {lane.label()} is still to fit. Move the levers to {measured_at.label()}, where you have its readings."
     :heed_lock(faulty) => "Your train fits here, but the lock holds. Look again at {faulty.label()}, where a longer turn may show why."
     :recheck(run) => "Your train fits here, but it disagrees with a run at {run.setting.label()}. Move the levers there, and look at the chart."
     :tell_apart(run) => "Your train fits the notebook, but other wheels fit too. Try {amount_text(run.notches)} at {run.setting.label()}, where some of them would read differently."
     :try_lock =>
       "Your train fits the whole notebook, and no other ratios from the tray do, so try the lock."
   }
+}
+
+fn first_run_of(played: Game, lane: Lane) -> Run {
+  proved require played.runs.any(run => run.setting.engages(lane))
+
+  played.runs.first_where(run => run.setting.engages(lane)) else panic("the lane has a run")
 }
 
 fn has_unmeasured_lane(played: Game) -> Bool {

@@ -89,6 +89,7 @@ test "with every lane measured, the coach names a lane that's still to fit" {
   played = game_with(1, [("1A", 1), ("1A", 12), ("2B", 1), ("2B", 24)], "16:24 - 30:18")
   words = advice(played, levers("1A"))
   expect words.contains("lane 2 is still to fit") and not words.contains("measure")
+  expect words.contains("Move the levers to 2B")
 }
 
 table Amount | notches: Notches {
