@@ -1,7 +1,8 @@
-import test_tabs { BrowserTab, css, open_tab }
-import ./level { Level }
+import test_tabs { BoundingBox, BrowserTab, css, open_tab }
+import ./geometry { Point }
+import ./level { Lane, Level }
 import ./player { build, crank, give_up, go_to, lane_wheels }
-import ./train
+import ./train { Peg }
 
 with test_tabs
 
@@ -103,4 +104,28 @@ fn expect_fit(tab: BrowserTab, parts: Str) {
     tab.resize(width, 800)
     expect not tab.overflows_horizontally(parts)
   }
+}
+
+test "in the Grand Tour, it's plain whose idler each + is" {
+  set_time_limit(120s)
+  tab = open_tab("/")
+  go_to(tab, :grand_tour)
+  build(tab, each("", "34:40 26:25"), level: :grand_tour)
+  for width in [320, 390, 1366] {
+    tab.resize(width, 800)
+    for lane in Level.grand_tour.lanes() { expect_plain_owner(tab, lane) }
+  }
+}
+
+// A lane's + shows the lane's name, or else that lane's tag is the nearest to it.
+fn expect_plain_owner(tab: BrowserTab, lane: Lane) {
+  plus = css(`[aria-label="` + Peg { lane, role: :idler }.title() + `"]`)
+  place = center(tab.bounding_box(plus))
+  own_tag = tab.bounding_box(css(`[data-lane="` + lane.label() + `"] .tag`))
+  nearest_tag = tab.bounding_boxes(css(".tag")).min_by(tag => (center(tag) - place).length())
+  expect tab.texts(plus) == ["+{lane.label()}"] or nearest_tag == own_tag
+}
+
+fn center(box: BoundingBox) -> Point {
+  Point { x: box.x + box.width / 2.0, y: box.y + box.height / 2.0 }
 }
