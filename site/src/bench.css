@@ -29,7 +29,9 @@ h2 { margin: 0; padding: 3px 16px; border: 1px solid #36526a; border-bottom: 0; 
   cursor: pointer;
 }
 
-.peg.idler.vacant { z-index: 1; border: 1px dashed #8fb2c9; background: #0d1820; font-size: 1rem }
+.peg.idler.vacant { z-index: 1; border: 1px dashed #8fb2c9; background: #0d1820; container-type: inline-size }
+.peg.idler span { font-size: 62cqw; line-height: 1; white-space: nowrap }
+.peg.idler b { color: var(--brass-light) }
 .peg:hover { box-shadow: 0 0 0 2px #ffffff70 }
 .peg[aria-pressed="true"] { color: #fff; box-shadow: 0 0 0 2px #7fe3ff, 0 0 16px 2px #7fe3ff80 }
 .peg.target { box-shadow: 0 0 0 3px var(--brass-light), 0 0 20px 4px var(--brass) }

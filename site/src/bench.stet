@@ -55,7 +55,8 @@ view PegButton(peg: Peg, hand: carrier) {
     on.keydown={if event.key is "Delete" | "Backspace" { session.remove(peg) }}
   >
     if @fitted is none {
-      {if peg.role == :idler { "+" } else { peg.role.name }}
+      // An idler's peg lies between two lanes, so it says which is its own.
+      if peg.role == :idler { <span>"+" <b>{peg.lane.label()}</b></span> } else { {peg.role.name} }
     }
   </button>
 }
