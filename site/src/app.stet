@@ -6,6 +6,7 @@ import ./bench { Bench }
 import ./bicycle { Bicycle }
 import ./case { SealedCase }
 import ./chart { Chart }
+import ./crank
 import ./game
 import ./help { Help }
 import ./instruments { Metals }
@@ -21,6 +22,9 @@ claim before progress.Progress.play(_, _, move) {
 }
 
 claim never uses game.Game.force_open except [progress.Progress.play]
+
+// Nothing grabs the crank without asking which button was pressed.
+claim never uses crank.grab except [case.take_hold]
 
 view Page() {
   <div class="page dark">

@@ -74,7 +74,7 @@ view Crank(amount: Notches?, on.wound: Notches) {
   <figure>
     <div
       class="handle"
-      on.pointerdown={if event.button == 0 { crank.grab(event.id, angle_of(event)) }}
+      on.pointerdown={take_hold(event)}
       on.pointermove={crank.wind(event.id, angle_of(event))}
       on.pointerup={if crank.release(event.id) is some(notches) { on.wound(notches) }}
       on.pointercancel={crank.slip(event.id)}
@@ -83,6 +83,13 @@ view Crank(amount: Notches?, on.wound: Notches) {
     </div>
     <figcaption>"Crank" <b>{@caption}</b></figcaption>
   </figure>
+}
+
+pub fn take_hold(event: PointerEvent) {
+  // Only a mouse's main button winds the crank, so a stray right-drag can't spend a run.
+  claim before crank.grab(_, _) { event.button == 0 }
+
+  if event.button == 0 { crank.grab(event.id, angle_of(event)) }
 }
 
 fn angle_of(event: PointerEvent) -> F64 {
