@@ -50,8 +50,9 @@ pub helper carrier(plan: Layout) {
 
   fn aim() {
     board = page.rect("#board") else return
+    tray = page.rect("#tray") else panic("the bench has a tray")
     place = (@pointer - Point { x: board.x, y: board.y }) * (plan.size().x / board.width)
-    @landing = if not plan.contains(place) or not is_in_sight(@pointer) {
+    @landing = if not plan.contains(place) or not is_in_sight(@pointer, tray, Window.size()) {
       :off_board
     } else if plan.peg_at(place) is some(peg) and @held is some(wheel) and peg.takes(wheel) {
       :on_peg(peg)
@@ -79,9 +80,8 @@ pub helper carrier(plan: Layout) {
 }
 
 // Part of the board may be outside the window, or behind a phone's tray.
-fn is_in_sight(point: Point) -> Bool {
-  tray = page.rect("#tray") else panic("the bench has a tray")
-  (_, height) = Window.size()
+fn is_in_sight(point: Point, tray: page.Rect, window: (Int, Int)) -> Bool {
+  (_, height) = window
   0.0 <= point.y < min(tray.y, F64(height))
 }
 

@@ -109,6 +109,21 @@ test "a wheel lands on a peg if that's in sight, and otherwise goes back to the 
   expect in_sight == pegs_in_sight
 }
 
+// A test's pointer can't leave the window, so this tries the decision itself.
+test "a point above or below the window, or behind the tray, is out of sight" {
+  (y, tray_top, is_seen) = each(
+    (-50.0, 300.0, false),
+    (-0.5, 300.0, false),
+    (0.0, 300.0, true),
+    (299.5, 300.0, true),
+    (300.0, 300.0, false),
+    (499.5, 700.0, true),
+    (500.0, 700.0, false),
+  )
+  tray = page.Rect { x: 0.0, y: tray_top, width: 1366.0, height: 150.0 }
+  expect is_in_sight(Point { x: 600.0, y }, tray, (1366, 500)) == is_seen
+}
+
 // Scrolls until the top of the board is this far down the window.
 fn scroll_board_to(tab: BrowserTab, top: F64) {
   tab.hover(css(".prompt"))
