@@ -6,6 +6,7 @@ import ./level { Dial, Lane, Level, Setting }
 import ./puzzle { Run }
 import ./train { Peg, Teeth, Train }
 
+// These five say what the rules mean, in terms of the game. The search works from an Evidence.
 pub spec fn agrees_with(played: Game, built: Train, run: Run) -> Bool {
   every which: Dial {
     played.box.prediction(built, run, which) == played.box.reading(run, which)
@@ -37,33 +38,6 @@ pub spec fn is_rival(played: Game, other: Train) -> Bool {
 pub spec fn read_differently(played: Game, other: Train, run: Run) -> Bool {
   any which: Dial {
     played.box.prediction(played.built, run, which) != played.box.prediction(other, run, which)
-  }
-}
-
-// The builder's train agrees with every run, so it's either a rival or a match.
-pub proof fn no_rival_means_a_match(played: Game) {
-  claim if played.built.is_complete(played.box.level) and not is_rival(played, played.box.secret) {
-    played.box.is_matched_by(played.built)
-  }
-
-  prove fits_notebook(played, played.box.secret)
-}
-
-pub proof fn the_evidence_is_enough(played: Game) {
-  spec seen = Evidence.of(played)
-  claim every other: Train {
-    if other.is_complete(seen.level) {
-      every at in 0..played.runs.size {
-        seen.rules_out(seen.notes[at], other) == not agrees_with(played, other, played.runs[at])
-      }
-    }
-  }
-
-  claim every other: Train { seen.admits_rival(other) == is_rival(played, other) }
-  claim every other: Train {
-    every run: Run {
-      seen.tells_apart(other, run) == read_differently(played, other, run)
-    }
   }
 }
 
@@ -121,78 +95,6 @@ spec fn is_part_of(part: Train, whole: Train) -> Bool {
   every peg, wheel in part.wheels { whole.wheels.get(peg) == wheel }
 }
 
-// With no idlers, more wheels can't change a ratio that a train already has.
-proof fn ratios_stay(seen: Evidence, part: Train, whole: Train) {
-  require seen.level.idlers == 0
-    and whole.is_from(seen.tray, seen.level)
-    and is_part_of(part, whole)
-  claim every setting: Setting {
-    every which: Dial {
-      if part.ratio(seen.level, setting, which) is some(ratio) {
-        whole.ratio(seen.level, setting, which) == ratio
-      }
-    }
-  }
-
-  prove every lane: Lane {
-    if part.has_pair(lane) { whole.lane_ratio(lane) == part.lane_ratio(lane) }
-  }
-}
-
-// What a rival has in common with each part of it.
-proof fn parts_of_a_rival(seen: Evidence, part: Train) {
-  require seen.level.idlers == 0
-  claim every other: Train {
-    if seen.admits_rival(other) and is_part_of(part, other) {
-      seen.notes.all(note => not seen.rules_out(note, part))
-        and (seen.differs(part) or not part.is_complete(seen.level))
-    }
-  }
-
-  prove every other: Train {
-    if seen.admits_rival(other) and is_part_of(part, other) {
-      seen.notes.all(note => not seen.rules_out(note, part))
-        and (seen.differs(part) or not part.is_complete(seen.level))
-    }
-  } by {
-    if seen.admits_rival(other) and is_part_of(part, other) { ratios_stay(seen, part, other) }
-  }
-}
-
-// A rival's wheels for an empty lane are among those that haven't been used.
-proof fn the_rest_are_spare(seen: Evidence, part: Train, lane: Lane) {
-  require seen.level.has_lane(lane) and every peg, _ in part.wheels { peg.lane != lane }
-  claim every other: Train {
-    if seen.admits_rival(other) and is_part_of(part, other) {
-      other.wheel(lane, :driver) is some(driver)
-        and other.wheel(lane, :follower) is some(follower)
-        and driver != follower
-        and seen.spares(part).has(driver)
-        and seen.spares(part).has(follower)
-    }
-  } by {
-    if seen.admits_rival(other) and is_part_of(part, other) {
-      is_spare(seen, part, other, Peg { lane, role: :driver })
-      is_spare(seen, part, other, Peg { lane, role: :follower })
-    }
-  }
-}
-
-proof fn is_spare(seen: Evidence, part: Train, whole: Train, peg: Peg) {
-  require whole.is_from(seen.tray, seen.level)
-    and is_part_of(part, whole)
-    and not part.wheels.has(peg)
-  claim if whole.wheels.get(peg) is some(wheel) { seen.spares(part).has(wheel) }
-}
-
-fn Evidence.spares(self, begun: Train) -> List<Teeth> {
-  claim every wheel: Teeth {
-    result.has(wheel) == (@tray.has(wheel) and every _, used in begun.wheels { used != wheel })
-  }
-
-  @tray.filter(wheel => begun.peg_of(wheel) is none)
-}
-
 // Finishes a train as a rival, if there's any way to. It fits a lane at a time, and drops a pair of
 // wheels as soon as a run rules it out.
 pub fn Evidence.find_rival(self, begun: Train = Train()) -> Train? {
@@ -227,7 +129,6 @@ pub fn Evidence.find_rival(self, begun: Train = Train()) -> Train? {
 
       if driver == follower { continue }
       next = with_pair(begun, lane, driver, follower)
-      prove @tray.has(driver) and @tray.has(follower)
       prove next.is_from(@tray, @level)
       proof parts_of_a_rival(self, next)
       prove if notes.any(note => @rules_out(note, next)) {
@@ -240,6 +141,14 @@ pub fn Evidence.find_rival(self, begun: Train = Train()) -> Train? {
   }
 
   none
+}
+
+fn Evidence.spares(self, begun: Train) -> List<Teeth> {
+  claim every wheel: Teeth {
+    result.has(wheel) == (@tray.has(wheel) and every _, used in begun.wheels { used != wheel })
+  }
+
+  @tray.filter(wheel => begun.peg_of(wheel) is none)
 }
 
 fn with_pair(begun: Train, lane: Lane, driver: Teeth, follower: Teeth) -> Train {
@@ -255,11 +164,6 @@ fn with_pair(begun: Train, lane: Lane, driver: Teeth, follower: Teeth) -> Train 
       } else {
         begun.wheels.get(peg)
       }
-  }
-
-  claim every peg, wheel in result.wheels {
-    begun.wheels.get(peg) == wheel
-      or (peg.lane == lane and peg.role != :idler and (wheel == driver or wheel == follower))
   }
 
   claim every whole: Train {
@@ -318,4 +222,89 @@ pub fn Evidence.telling_run(self, rival: Train) -> Run {
 
 fn Evidence.tells_apart(self, other: Train, run: Run) -> Bool {
   Dial.all.any(which => @mark(@built, run, which) != @mark(other, run, which))
+}
+
+// The builder's train agrees with every run, so it's either a rival or a match.
+pub proof fn no_rival_means_a_match(played: Game) {
+  claim if played.built.is_complete(played.box.level) and not is_rival(played, played.box.secret) {
+    played.box.is_matched_by(played.built)
+  }
+
+  prove fits_notebook(played, played.box.secret)
+}
+
+// Judging a train by the evidence is the same as judging it by the game's own notebook.
+pub proof fn the_evidence_is_enough(played: Game) {
+  spec seen = Evidence.of(played)
+  claim every other: Train {
+    if other.is_complete(seen.level) {
+      every at in 0..played.runs.size {
+        seen.rules_out(seen.notes[at], other) == not agrees_with(played, other, played.runs[at])
+      }
+    }
+  }
+
+  claim every other: Train { seen.admits_rival(other) == is_rival(played, other) }
+  claim every other: Train {
+    every run: Run {
+      seen.tells_apart(other, run) == read_differently(played, other, run)
+    }
+  }
+}
+
+// With no idlers, more wheels can't change a ratio that a train already has.
+proof fn ratios_stay(seen: Evidence, part: Train, whole: Train) {
+  require seen.level.idlers == 0
+    and whole.is_from(seen.tray, seen.level)
+    and is_part_of(part, whole)
+  claim every setting: Setting {
+    every which: Dial {
+      if part.ratio(seen.level, setting, which) is some(ratio) {
+        whole.ratio(seen.level, setting, which) == ratio
+      }
+    }
+  }
+
+  prove every lane: Lane {
+    if part.has_pair(lane) { whole.lane_ratio(lane) == part.lane_ratio(lane) }
+  }
+}
+
+// What a rival has in common with each part of it.
+proof fn parts_of_a_rival(seen: Evidence, part: Train) {
+  require seen.level.idlers == 0
+  claim every other: Train {
+    if seen.admits_rival(other) and is_part_of(part, other) {
+      seen.notes.all(note => not seen.rules_out(note, part))
+        and (seen.differs(part) or not part.is_complete(seen.level))
+    }
+  } by {
+    if seen.admits_rival(other) and is_part_of(part, other) { ratios_stay(seen, part, other) }
+  }
+}
+
+// A rival's wheels for an empty lane are among those that haven't been used.
+proof fn the_rest_are_spare(seen: Evidence, part: Train, lane: Lane) {
+  require seen.level.has_lane(lane) and every peg, _ in part.wheels { peg.lane != lane }
+  claim every other: Train {
+    if seen.admits_rival(other) and is_part_of(part, other) {
+      other.wheel(lane, :driver) is some(driver)
+        and other.wheel(lane, :follower) is some(follower)
+        and driver != follower
+        and seen.spares(part).has(driver)
+        and seen.spares(part).has(follower)
+    }
+  } by {
+    if seen.admits_rival(other) and is_part_of(part, other) {
+      is_spare(seen, part, other, Peg { lane, role: :driver })
+      is_spare(seen, part, other, Peg { lane, role: :follower })
+    }
+  }
+}
+
+proof fn is_spare(seen: Evidence, part: Train, whole: Train, peg: Peg) {
+  require whole.is_from(seen.tray, seen.level)
+    and is_part_of(part, whole)
+    and not part.wheels.has(peg)
+  claim if whole.wheels.get(peg) is some(wheel) { seen.spares(part).has(wheel) }
 }
