@@ -253,6 +253,7 @@ test "the coach suggests the lock just when a search of every train finds no riv
     if words.contains("other wheels") {
       expect upset is none
         and named_run(words) is some(run)
+        and played.runs.any(made => made.setting == run.setting)
         and rivals.any(rival => model_dials(rival, run) != model_dials(own, run))
     }
   }

@@ -203,14 +203,14 @@ fn Evidence.differs(self, other: Train) -> Bool {
   )
 }
 
-// The shortest run of two turns or more on which a rival and the player's train read differently.
-// Settings that have runs already come first, so that the new reading narrows their charts.
+// A run of two turns or more on which a rival and the player's train read differently. Settings
+// that have runs already come first, so that the new reading narrows their charts.
 pub fn Evidence.telling_run(self, rival: Train) -> Run {
   claim @level.allows(result.setting) and @tells_apart(rival, result)
 
   settings = @level.settings().sorted_by(setting => @notes.all(note => note.run.setting != setting))
-  for notches in 2 * notches_per_turn..=most_turns * notches_per_turn {
-    for setting in settings {
+  for setting in settings {
+    for notches in 2 * notches_per_turn..=most_turns * notches_per_turn {
       run = Run { setting, notches }
       if @tells_apart(rival, run) { return run }
     }

@@ -12,3 +12,18 @@ test "a run is found for the closest ratios, and for ones that whole turns can't
   run = evidence_for(own).telling_run(train_of(:club_run, rival))
   expect run.notches == notches
 }
+
+// At a setting with no runs, the coach would go on to ask for 1/12 of a turn instead.
+test "a setting that has runs is preferred, though a shorter run elsewhere would do" {
+  measured = Setting { front: 1, rear: 1 }
+  notes = [Setting {}, measured].map(setting => Note {
+    run: Run { setting, notches: 1 },
+    middle: 0,
+    road: 0,
+  })
+
+  // Lane B differs by 1/2, so two turns at 2B part the road dials by just two full turns.
+  seen = Evidence { ..evidence_for("20:30 24:12 15:40 32:16"), notes }
+  expect seen.telling_run(train_of(:club_run, "20:30 24:12 15:40 27:18"))
+    == Run { setting: measured, notches: 25 }
+}
