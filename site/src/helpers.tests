@@ -1,5 +1,8 @@
+import random
+import ./dial { Notches }
+import ./game { Game }
 import ./level { Lane, Level }
-import ./puzzle { Puzzle }
+import ./puzzle { Puzzle, Run }
 import ./train { Peg, Role, Teeth, Train }
 
 // Builds a train from text such as "12:18 20:14:30", which lists the level's lanes in order. A lane
@@ -36,4 +39,47 @@ fn lane_text(built: Train, lane: Lane) -> Text {
 
 pub fn puzzle_of(level: Level, text: Str, spares: [Teeth]) -> Puzzle {
   Puzzle.seal(level, train_of(level, text), spares) else panic("that train can't be sealed")
+}
+
+pub fn lane_of(label: Str) -> Lane {
+  Level.grand_tour.lanes().first_where(lane => lane.label() == label) else panic("no such lane")
+}
+
+// A level's first box, after runs such as "1A:1,24 2B:1", which are in twelfths of a turn.
+pub fn game_of(level: Level, runs: Str, train: Str) -> Game {
+  var played = Game(level, 1)
+  for word in runs.words() {
+    (label, amounts) = word.cut(':')
+    setting = level.settings().first_where(it => it.label() == label) else panic("no such setting")
+    for amount in (amounts else "").split(',') {
+      notches = Notches.of(amount.to_int() else 0) else panic("the crank can't turn that far")
+      played.record(Run { setting, notches })
+    }
+  }
+
+  for peg, wheel in train_of(level, train).wheels { played.fit(peg, wheel) }
+  played
+}
+
+// A drawn game. The bench starts with the builder's train, loses some lanes, and then has wheels
+// moved or taken off, so that its lanes are a mix of right, wrong, unfinished and empty.
+pub data Sketch { level: Level, seed: u32 }
+
+pub fn Sketch.game(self) -> Game {
+  var rng = random.new(@seed), played = Game(@level, 1 + rng.below(50))
+  (settings, pegs, tray) = (@level.settings(), train.pegs(@level), copy played.box.tray)
+  amounts: List<Notches> = [1, 1, 2, 10, 24, 96, 1008, 1199]
+  for _ in 0..=rng.below(8) {
+    setting = settings[rng.below(settings.size)]
+    played.record(Run { setting, notches: amounts[rng.below(amounts.size)] })
+  }
+
+  kept = @level.lanes().filter(_ => rng.below(3) > 0)
+  for peg, wheel in copy played.box.secret.wheels {
+    if kept.has(peg.lane) { played.fit(peg, wheel) }
+  }
+
+  for _ in 0..rng.below(4) { played.fit(pegs[rng.below(pegs.size)], tray[rng.below(tray.size)]) }
+  for _ in 0..rng.below(3) { played.remove(pegs[rng.below(pegs.size)]) }
+  played
 }

@@ -2,7 +2,7 @@
 import json { Json }
 import ./dial { Notches }
 import ./fraction { Fraction }
-import ./level { Dial, Level, Setting }
+import ./level { Dial, Lane, Level, Setting }
 import ./train { Teeth, Train }
 
 // Each dial turns less than this many times as fast as the crank. The player is told so, since
@@ -50,6 +50,11 @@ pub fn Puzzle.ratio(self, setting: Setting, which: Dial) -> Fraction {
 // One experiment: the levers are set, and the crank is turned with both dials starting at zero.
 pub data Run { setting: Setting, notches: Notches }
 pub Run is Json
+
+// Whether a run says anything about a lane. The road dial only does once its front lane is finished.
+pub fn Run.bears_on(self, lane: Lane, built: Train) -> Bool {
+  @setting.engages(lane) and (lane is :front(_) or built.has_pair(:front(@setting.front)))
+}
 
 // What a dial of the sealed box shows after a run.
 pub fn Puzzle.reading(self, run: Run, which: Dial) -> Int {
