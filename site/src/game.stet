@@ -1,7 +1,8 @@
 // One attempt at one gearbox: the runs in the notebook, the train on the bench, and how it ended.
 import json { Json }
 import ./deal { deal }
-import ./level { Level }
+import ./level { Lane, Level }
+import ./pairing { Pairing }
 import ./puzzle { Fault, Puzzle, Run }
 import ./train { Peg, Teeth, Train }
 
@@ -11,7 +12,7 @@ pub type Stars = Int where 0 <= it <= 3
 // Which box a game is about, as it's written on the nameplate.
 pub data BoxId { level: Level, serial: Int }
 
-pub type Move = record(Run) | fit(Peg, Teeth) | remove(Peg) | try_lock | force_open
+pub type Move = record(Run) | fit(Peg, Teeth) | remove(Peg) | fit_lane(Lane, Pairing) | try_lock | force_open
 
 pub type Game {
   pub readonly serial: Int,
@@ -68,7 +69,7 @@ pub fn Game.play(edit self, move: Move) {
     or (move == :force_open and @outcome == :forced)
 
   // The player's wheels stay where they are, unless the move is about a wheel.
-  claim move is :fit(_, _) | :remove(_) or identical(@built, old @built)
+  claim move is :fit(_, _) | :remove(_) | :fit_lane(_, _) or identical(@built, old @built)
 
   // No move on a sealed case is ignored, or taken for another.
   claim if old @outcome == :sealed {
@@ -76,6 +77,8 @@ pub fn Game.play(edit self, move: Move) {
       :record(run) => @runs.has(run) == @box.level.allows(run.setting)
       :fit(peg, wheel) => not old @can_fit(peg, wheel) or @built.wheels.get(peg) == wheel
       :remove(peg) => not @built.wheels.has(peg)
+      :fit_lane(lane, entry) => entry.fitted(lane, old @built, @box.tray, @box.level) is none
+        or Pairing.of(@built, lane) == entry
       :try_lock =>
         (@outcome == :solved) == (@built.is_complete(@box.level) and @box.is_matched_by(@built))
       :force_open => @outcome == :forced
@@ -86,6 +89,7 @@ pub fn Game.play(edit self, move: Move) {
     :record(run) => @record(run)
     :fit(peg, wheel) => @fit(peg, wheel)
     :remove(peg) => @remove(peg)
+    :fit_lane(lane, entry) => @fit_lane(lane, entry)
     :try_lock => @try_lock()
     :force_open => @force_open()
   }
@@ -146,6 +150,17 @@ pub fn Game.remove(edit self, peg: Peg) {
 
   if not @is_sealed() or not @built.wheels.has(peg) { return }
   @built.remove(peg)
+  @fault = none
+}
+
+// Replaces a whole lane with an entry from its shortlist. A tab that lags may offer one whose wheels
+// have since gone to a finished lane, and that does nothing.
+pub fn Game.fit_lane(edit self, lane: Lane, entry: Pairing) {
+  claim identical(self, old self)
+    or identical(self, Game { ..old self, built: @built, fault: none })
+
+  if not @is_sealed() or Pairing.of(@built, lane) == entry { return }
+  @built = entry.fitted(lane, @built, @box.tray, @box.level) else return
   @fault = none
 }
 

@@ -101,6 +101,18 @@ pub fn Train.fit(edit self, peg: Peg, wheel: Teeth) {
   @wheels[peg] = wheel
 }
 
+// Puts a wheel on a peg with no exchange, so the peg that it came from is left empty.
+pub fn Train.transfer(edit self, wheel: Teeth, peg: Peg) {
+  require peg.takes(wheel)
+  claim every other: Peg {
+    was = old @wheels.get(other)
+    @wheels.get(other) == if other == peg { some(wheel) } else if was == wheel { none } else { was }
+  }
+
+  if @peg_of(wheel) is some(from) { @remove(from) }
+  @wheels[peg] = wheel
+}
+
 pub fn Train.has_pair(self, lane: Lane) -> Bool {
   claim result
     == (@wheels.has(Peg { lane, role: :driver }) and @wheels.has(Peg { lane, role: :follower }))
