@@ -12,12 +12,21 @@ pub type Stars = Int where 0 <= it <= 3
 // Which box a game is about, as it's written on the nameplate.
 pub data BoxId { level: Level, serial: Int }
 
-pub type Move = record(Run) | fit(Peg, Teeth) | remove(Peg) | fit_lane(Lane, Pairing) | try_lock | force_open
+pub type Move =
+  | record(Run)
+  | open_shortlist(Lane)
+  | fit(Peg, Teeth)
+  | remove(Peg)
+  | fit_lane(Lane, Pairing)
+  | try_lock
+  | force_open
 
 pub type Game {
   pub readonly serial: Int,
   pub readonly box: Puzzle,
   pub readonly runs: List<Run> = [],
+  // The lanes whose shortlists are open.
+  pub readonly shortlists: List<Lane> = [],
   pub readonly built: Train = Train(),
   pub readonly wrong_tries: Size = 0,
   // What the lock found wrong with the train, until the player next changes it.
@@ -26,6 +35,7 @@ pub type Game {
 }
   claim @built.is_from(@box.tray, @box.level)
   claim @runs.all(run => @box.level.allows(run.setting))
+  claim @shortlists.all(lane => @box.level.has_lane(lane))
   // A fault is never left over from an earlier train, where it could keep a right one from the
   // lock.
   claim if @fault is some(fault) {
@@ -36,12 +46,13 @@ pub type Game {
 
 pub Game is Json
 
-// However it's played, the box stays the same, no run or wrong try is taken back, and nothing at
-// all changes once the case is open.
+// However it's played, the box stays the same, no run, shortlist or wrong try is taken back, and
+// nothing at all changes once the case is open.
 pub spec fn follows(before: Game, after: Game) -> Bool {
   after.serial == before.serial
     and identical(after.box, before.box)
     and after.runs.starts_with(before.runs)
+    and after.shortlists.starts_with(before.shortlists)
     and after.wrong_tries >= before.wrong_tries
     and (before.outcome == :sealed or identical(after, before))
 }
@@ -50,7 +61,7 @@ pub fn Game.new(level: Level, serial: Int) -> Game {
   claim result.box.level == level and result.serial == serial
   claim identical(result.box, deal(level, serial))
   claim result.outcome == :sealed and result.wrong_tries == 0
-  claim result.runs.is_empty() and result.built.wheels.is_empty()
+  claim result.runs.is_empty() and result.shortlists.is_empty() and result.built.wheels.is_empty()
 
   Game { serial, box: deal(level, serial) }
 }
@@ -60,9 +71,14 @@ pub fn Game.box_id(self) -> BoxId { BoxId { level: @box.level, serial: @serial }
 pub fn Game.is_sealed(self) -> Bool { @outcome == :sealed }
 
 pub fn Game.play(edit self, move: Move) {
-  // Only a run can cost the star for par, only the lock can win, and only giving up can lose.
+  // Only a run or a shortlist can cost the star for par, only the lock can win, and only giving up
+  // can lose.
   claim @runs == old @runs
     or (move is :record(run) and not old @runs.has(run) and @runs == old @runs + [run])
+  claim @shortlists == old @shortlists
+    or (move is :open_shortlist(lane)
+      and old @can_open_shortlist(lane)
+      and @shortlists == old @shortlists + [lane])
   claim move == :try_lock or @wrong_tries == old @wrong_tries
   claim @outcome == old @outcome
     or (move == :try_lock and @outcome == :solved)
@@ -75,6 +91,7 @@ pub fn Game.play(edit self, move: Move) {
   claim if old @outcome == :sealed {
     match move {
       :record(run) => @runs.has(run) == @box.level.allows(run.setting)
+      :open_shortlist(lane) => not old @can_open_shortlist(lane) or @shortlists.has(lane)
       :fit(peg, wheel) => not old @can_fit(peg, wheel) or @built.wheels.get(peg) == wheel
       :remove(peg) => not @built.wheels.has(peg)
       :fit_lane(lane, entry) => entry.fitted(lane, old @built, @box.tray, @box.level) is none
@@ -87,6 +104,7 @@ pub fn Game.play(edit self, move: Move) {
 
   match move {
     :record(run) => @record(run)
+    :open_shortlist(lane) => @open_shortlist(lane)
     :fit(peg, wheel) => @fit(peg, wheel)
     :remove(peg) => @remove(peg)
     :fit_lane(lane, entry) => @fit_lane(lane, entry)
@@ -105,6 +123,39 @@ pub fn Game.record(edit self, run: Run) {
   }
 
   if @is_sealed() and @box.level.allows(run.setting) and not @runs.has(run) { @runs.push(run) }
+}
+
+// Whether any run in the notebook bears on a lane.
+pub fn Game.has_readings_for(self, lane: Lane) -> Bool {
+  @runs.any(run => run.bears_on(lane, @built))
+}
+
+pub fn Game.can_open_shortlist(self, lane: Lane) -> Bool {
+  claim result
+    == (@outcome == :sealed
+      and @box.level.has_lane(lane)
+      and not @shortlists.has(lane)
+      and any run in @runs {
+        is_driven = @built.has_pair(:front(run.setting.front))
+        match lane {
+          :front(gate) => run.setting.front == gate
+          :rear(gate) => run.setting.rear == gate and is_driven
+          :final_drive => is_driven
+        }
+      })
+
+  @is_sealed()
+    and @box.level.has_lane(lane)
+    and not @shortlists.has(lane)
+    and @has_readings_for(lane)
+}
+
+pub fn Game.open_shortlist(edit self, lane: Lane) {
+  claim identical(self, Game { ..old self, shortlists: @shortlists })
+  claim @shortlists
+    == if old @can_open_shortlist(lane) { old @shortlists + [lane] } else { old @shortlists }
+
+  if @can_open_shortlist(lane) { @shortlists.push(lane) }
 }
 
 pub fn Game.can_fit(self, peg: Peg, wheel: Teeth) -> Bool {
@@ -153,8 +204,8 @@ pub fn Game.remove(edit self, peg: Peg) {
   @fault = none
 }
 
-// Replaces a whole lane with an entry from its shortlist. A tab that lags may offer one whose wheels
-// have since gone to a finished lane, and that does nothing.
+// Replaces a whole lane with an entry from its shortlist. A tab that lags may offer one whose
+// wheels have since gone to a finished lane, and that does nothing.
 pub fn Game.fit_lane(edit self, lane: Lane, entry: Pairing) {
   claim identical(self, old self)
     or identical(self, Game { ..old self, built: @built, fault: none })
@@ -180,6 +231,7 @@ pub fn Game.try_lock(edit self) {
 
   claim if old @outcome != :sealed { @outcome == old @outcome }
   claim identical(@built, old @built) and identical(@box, old @box)
+  claim @shortlists == old @shortlists
   claim @runs == old @runs and (@outcome == :forced) == (old @outcome == :forced)
 
   // Only a finished train that's wrong costs a try, and only once until it's changed.
@@ -201,19 +253,26 @@ pub fn Game.force_open(edit self) {
   if @is_sealed() { @outcome = :forced }
 }
 
+// Each shortlist counts as one run.
 pub fn Game.is_within_par(self) -> Bool {
-  claim result == not (@runs.size > @box.level.par)
+  claim result == not (@runs.size + @shortlists.size > @box.level.par)
 
-  @runs.size <= @box.level.par
+  @runs.size + @shortlists.size <= @box.level.par
+}
+
+// What has been spent against par, as in "2 runs" or "2 runs and 1 shortlist".
+pub fn Game.spent_text(self) -> Text {
+  runs = @runs.size.with_noun("run", "runs")
+  if @shortlists.is_empty() { return runs }
+  "{runs} and {@shortlists.size.with_noun("shortlist", "shortlists")}"
 }
 
 // There's a star for solving the box, one for keeping to par, and one for being right first time.
 pub fn Game.stars(self) -> Stars {
+  spec keeps_to_par = @runs.size + @shortlists.size <= @box.level.par
   claim (result >= 1) == (@outcome == :solved)
-  claim (result >= 2)
-    == (@outcome == :solved and (@runs.size <= @box.level.par or @wrong_tries == 0))
-  claim (result == 3)
-    == (@outcome == :solved and @runs.size <= @box.level.par and @wrong_tries == 0)
+  claim (result >= 2) == (@outcome == :solved and (keeps_to_par or @wrong_tries == 0))
+  claim (result == 3) == (@outcome == :solved and keeps_to_par and @wrong_tries == 0)
 
   // Nobody gets a star for a train that doesn't match.
   claim if @box.fault_in(@built) returns _ { result == 0 or @box.is_matched_by(@built) }

@@ -1,4 +1,4 @@
-import ./helpers { puzzle_of, text_of, train_of }
+import ./helpers { game_of, lane_of, puzzle_of, text_of, train_of }
 import ./level { Setting }
 
 fn sample() -> Game {
@@ -88,4 +88,30 @@ test "a run that ends after the case has opened isn't noted, and can't cost a st
   game.try_lock()
   game.record(Run { setting: Setting {}, notches: 5 })
   expect game.runs.size == 4 and game.stars() == 3
+}
+
+fn openable(game: Game) -> Text {
+  lanes = Level.grand_tour.lanes().filter(lane => game.can_open_shortlist(lane))
+  lanes.map(lane => lane.label()).join(" ")
+}
+
+test "a shortlist can be opened only while a run bears on its lane, and the case is sealed" {
+  expect openable(game_of(:club_run, "", "16:24")) == ""
+  expect openable(game_of(:club_run, "1A:1", "16 15:12")) == "1"
+  expect openable(game_of(:club_run, "1A:1 2B:1", "16:24")) == "1 2 A"
+  expect openable(game_of(:grand_tour, "1A:1 3C:1", "- - 22:33")) == "1 3 C F"
+
+  var game = game_of(:club_run, "1A:1", "")
+  game.force_open()
+  game.open_shortlist(:front(0))
+  expect game.shortlists.is_empty()
+}
+
+test "each shortlist counts once against par, however often it's opened" {
+  (lanes, spent, stars) =
+    each(("1 1", "3 runs and 1 shortlist", 3), ("1 A 1", "3 runs and 2 shortlists", 2))
+  var game = game_of(:club_run, "1A:1,24 2B:1", "16:24 15:12 30:18 20:32")
+  for label in lanes.words() { game.open_shortlist(lane_of(label)) }
+  game.try_lock()
+  expect game.spent_text() == spent and game.stars() == stars
 }

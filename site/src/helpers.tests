@@ -79,7 +79,10 @@ pub fn Sketch.game(self) -> Game {
     if kept.has(peg.lane) { played.fit(peg, wheel) }
   }
 
-  for _ in 0..rng.below(4) { played.fit(pegs[rng.below(pegs.size)], tray[rng.below(tray.size)]) }
+  for _ in 0..rng.below(4) {
+    played.fit(pegs[rng.below(pegs.size)], tray[rng.below(tray.size)])
+  }
+
   for _ in 0..rng.below(3) { played.remove(pegs[rng.below(pegs.size)]) }
   played
 }

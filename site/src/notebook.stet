@@ -47,7 +47,7 @@ pub view Notebook() {
   <section class="paper light" aria-label="Notebook">
     <header>
       <h2>"Notebook"</h2>
-      <p class="tally">"{@rows.size.with_noun("run", "runs")} · par {session.box.level.par}"</p>
+      <p class="tally">"{session.current.spent_text()} · par {session.box.level.par}"</p>
     </header>
     if @rows.is_empty() {
       <p class="muted">"Each turn of the crank is noted here, and checked against your train."</p>

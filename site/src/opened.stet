@@ -89,7 +89,7 @@ view Verdict() {
     <ul class="awards">
       <Award is_won={true}>"Every ratio matches"</Award>
       <Award is_won={played.is_within_par()}>
-        "{played.runs.size.with_noun("run", "runs")}, against a par of {played.box.level.par}"
+        "{played.spent_text()}, against a par of {played.box.level.par}"
       </Award>
       <Award is_won={played.wrong_tries == 0}>
         if played.wrong_tries == 0 {

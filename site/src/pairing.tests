@@ -1,4 +1,3 @@
-import ./game { Game }
 import ./helpers { Sketch, game_of, lane_of, text_of, train_of }
 
 fn pairing_of(text: Str) -> Pairing {

@@ -1,4 +1,5 @@
 import ./deal
+import ./helpers { text_of }
 import ./level { Setting }
 import ./puzzle { Run }
 import ./train { Peg }
@@ -104,6 +105,7 @@ test "a game that breaks a rule is left out, and the rest of the save is kept" {
     (`"driver"},14]`, `"driver"},14],[{"lane":{"rear":0},"role":"driver"},14]`),
     (`"driver"},14]`, `"idler"},20]`),
     (`"driver"},14]`, `"driver"},14.5]`),
+    (`"notches":77}],"shortlists":[]`, `"notches":77}],"shortlists":[{"rear":2}]`),
     (`21,27,28,`, `21,28,`),
     (`["hill_climb",{`, `["classic",{`),
     (`["hill_climb",{`, `["sprint",{`),
@@ -124,6 +126,26 @@ test "damage to one level's stars, to the last level or to a whole list spoils n
 
 test "text that isn't a save at all can't be read" {
   expect Progress.read(each("", "[]", "7", `{"games":[`)) is none
+}
+
+// The page wrote this before it had shortlists.
+const older_save =
+  `{"games":[["club_run",{"serial":2,"box":{"level":"club_run","secret":{"wheels":[`
+    + `[{"lane":{"front":0},"role":"driver"},18],[{"lane":{"front":0},"role":"follower"},36],`
+    + `[{"lane":{"front":1},"role":"driver"},12],[{"lane":{"front":1},"role":"follower"},16],`
+    + `[{"lane":{"rear":0},"role":"driver"},32],[{"lane":{"rear":0},"role":"follower"},20],`
+    + `[{"lane":{"rear":1},"role":"driver"},24],[{"lane":{"rear":1},"role":"follower"},40]]},`
+    + `"tray":[12,15,16,18,20,24,32,36,40]},"runs":[{"setting":{"front":0,"rear":0},"notches":12}],`
+    + `"built":{"wheels":[[{"lane":{"front":0},"role":"driver"},18],`
+    + `[{"lane":{"front":0},"role":"follower"},36]]},"wrong_tries":0,"outcome":"sealed"}]],`
+    + `"best":[["club_run",3]],"last_level":"club_run"}`
+
+test "a save from before shortlists keeps its runs, wheels and stars, and has none open" {
+  saved = Progress.read(older_save) else panic("the whole save was ignored")
+  played = saved.game(:club_run)
+  expect played.serial == 2 and played.runs == [Run { setting: Setting {}, notches: 12 }]
+  expect text_of(:club_run, played.built) == "18:36 - - -"
+  expect saved.stars(:club_run) == 3 and played.shortlists.is_empty()
 }
 
 // The text with each of its numbers in turn replaced.
