@@ -13,6 +13,7 @@ import ./instruments { Metals }
 import ./levels { LevelTabs }
 import ./notebook { Notebook }
 import ./opened { OpenedCase }
+import ./picker { Shortlist }
 import ./progress
 import ./session
 
@@ -39,7 +40,7 @@ view Page() {
         if session.current.is_sealed() {
           <p class="advice" role="status">{advice(session.current, session.levers)}</p>
           <div class="measuring"><SealedCase/><Chart/></div>
-          <div class="building"><Bench/><Notebook/></div>
+          <div class="building"><Bench/><Shortlist/><Notebook/></div>
         } else {
           <OpenedCase/>
         }

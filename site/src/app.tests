@@ -169,6 +169,7 @@ test "the rules open and close" {
   tab = open_tab("/")
   tab.click("How to play")
   expect tab.has_text(role(:dialog), "less than 5 times as fast as the crank")
+  expect tab.has_text(role(:dialog), "Each lane's counts as one run against par")
   tab.click("Back to the bench")
   expect not tab.is_visible(role(:dialog))
 }

@@ -2,6 +2,7 @@
 import icons { Icon }
 import widgets/dialog
 import ./bicycle { Bicycle }
+import ./picker { most_listed }
 import ./puzzle { top_speed }
 
 pub view Help() {
@@ -37,8 +38,13 @@ view Rules() {
       "The bench is laid out like the inside of the case, and each lever picks one lane. A lane's ratio is its driver's teeth divided by its follower's. It's negative, or counterclockwise, unless there's an idler between them. Ratios multiply along the way."
     </li>
     <li>
+      <b>"Or use a shortlist. "</b>
+      "Below the bench, you can open one for the chosen peg's lane. It counts the pairings of wheels that fit your readings, taking your other finished lanes as right, and lists them once there are {most_listed} or fewer. Pick one to fit the whole lane. "
+      "A lane needs a run first, and a rear lane or final drive needs that run's front lane fitted too. Each lane's counts as one run against par, and then stays open for that box."
+    </li>
+    <li>
       <b>"Try the lock. "</b>
-      "Any train opens it if both dials have the builder's ratio and direction, wherever the levers are. That earns a star. There's another for making no more runs than par, and a third for being right the first time."
+      "Any train opens it if both dials have the builder's ratio and direction, wherever the levers are. That earns a star. There's another for using no more runs and shortlists than par, and a third for being right the first time."
     </li>
   </ol>
 }

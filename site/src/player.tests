@@ -55,3 +55,10 @@ pub fn title(tab: BrowserTab) -> Text { tab.texts(css(".nameplate")).join("") }
 
 // The stars that have been won, at all the levels together.
 pub fn stars(tab: BrowserTab) -> Int { tab.count(css(".stars .won")) }
+
+pub const open_it = "Open it, for one run against par"
+
+// The entries on the shortlist that's showing.
+pub fn entries(tab: BrowserTab) -> Text { tab.texts(css(".entries b")).join(" ") }
+
+pub fn tally(tab: BrowserTab) -> Text { tab.texts(css(".tally")).join("") }

@@ -4,6 +4,7 @@ import widgets/toasts
 import ./crank
 import ./game { BoxId, Move, Stars }
 import ./level { Lane, Level, Setting }
+import ./pairing { Pairing }
 import ./progress { Progress }
 import ./puzzle { Run }
 import ./train { Peg, Teeth }
@@ -112,6 +113,13 @@ pub fn fit(peg: Peg, wheel: Teeth) {
 }
 
 pub fn remove(peg: Peg) { play(@box_id, :remove(peg)) }
+
+pub fn open_shortlist(lane: Lane) { play(@box_id, :open_shortlist(lane)) }
+
+pub fn fit_lane(lane: Lane, entry: Pairing) {
+  play(@box_id, :fit_lane(lane, entry))
+  @levers = @levers.engaging(lane)
+}
 
 // If the lock finds a fault, the levers go to where it is.
 pub fn try_lock() {

@@ -1,0 +1,139 @@
+import test_tabs { BrowserTab, css, open_tab }
+import ./player { build, crank, entries, go_to, lane_ratios, lane_wheels, open_it, tally }
+
+with test_tabs
+
+fn says(tab: BrowserTab) -> Text { tab.texts(css(".shortlist p")).first() else "" }
+
+fn marked(tab: BrowserTab) -> List<Text> { tab.texts(css(`.entries [aria-pressed="true"] b`)) }
+
+fn awards(tab: BrowserTab) -> List<Text> { tab.texts(css(".awards .won")) }
+
+// Makes runs at a setting such as "2B". The amounts are in twelfths of a turn.
+fn measure(tab: BrowserTab, setting: Str, amounts: [Int]) {
+  tab.click("Front lever {setting[..1]}")
+  tab.click("Rear lever {setting[1..]}")
+  for notches in amounts { crank(tab, notches / 12, twelfths: notches % 12) }
+}
+
+fn open_for(tab: BrowserTab, peg: Str) {
+  tab.click(peg)
+  tab.click(open_it)
+}
+
+test "a shortlist shows nothing until it's opened, and then follows each run in every tab" {
+  tab = open_tab("/")
+  expect tab.is_disabled(open_it) and says(tab) == "It needs a run with lane 1 in gear."
+  crank(tab, 0, twelfths: 1)
+  expect entries(tab) == "" and not tab.has_text(css(".shortlist"), "11")
+  tab.double_click(open_it)
+  expect says(tab) == "11 pairings fit." and marked(tab).is_empty()
+  expect entries(tab) == "12:18 16:24 20:30 24:36 15:24 20:32 12:20 18:30 18:32 20:36 16:30"
+  crank(tab, 2)
+  expect entries(tab) == "12:18 16:24 20:30 24:36"
+
+  tab.reload()
+  for each_tab in [tab, open_tab("/")] {
+    expect tally(each_tab) == "2 runs and 1 shortlist · par 4"
+    expect entries(each_tab) == "12:18 16:24 20:30 24:36" and not each_tab.is_visible(open_it)
+  }
+
+  for peg in ["Lane A driver", "Lane 2 follower"] {
+    tab.click(peg)
+    expect tab.is_disabled(open_it) and entries(tab) == ""
+  }
+}
+
+test "a shortlist follows each change of wheels, and says what's wrong or missing" {
+  tab = open_tab("/")
+  measure(tab, "1A", [1, 24])
+  open_for(tab, "Lane 1 driver")
+  tab.click("12:18")
+  open_for(tab, "Lane A driver")
+  expect tab.texts(css(".shortlist h2")) == ["Shortlist for lane A"]
+  expect entries(tab) == "" and says(tab) == "No pairings fit, so another lane must be wrong."
+
+  tab.click("Lane 1 driver")
+  tab.click("16:24")
+  tab.click("Lane A driver")
+  expect entries(tab) == "20:12 30:18"
+  tab.click("30:18")
+  tab.click("Lane 1 driver")
+  expect entries(tab) == "16:24 24:36" and marked(tab) == ["16:24"]
+
+  tab.click("16 teeth")
+  expect marked(tab).is_empty()
+  tab.click("Lane A driver")
+  expect says(tab) == "It needs a front lane that it has run with. Fit lane 1 first."
+  expect entries(tab) == "" and tally(tab) == "2 runs and 2 shortlists · par 4"
+}
+
+test "shortlists count against par, and the next box starts with none open" {
+  opens_both = each(false, true)
+  tab = open_tab("/")
+  measure(tab, "1A", [1, 24])
+  open_for(tab, "Lane 1 driver")
+  tab.click("16:24")
+  if opens_both { open_for(tab, "Lane A driver") }
+  measure(tab, "2B", [1])
+  build(tab, "- 15:12 30:18 20:32")
+  tab.click("Try the lock")
+  if opens_both {
+    expect awards(tab).size == 2
+    expect tab.texts(css(".awards li:not(.won)")) == ["3 runs and 2 shortlists, against a par of 4"]
+  } else {
+    expect awards(tab).size == 3 and awards(tab)[1] == "3 runs and 1 shortlist, against a par of 4"
+  }
+
+  tab.click("Another Club Run")
+  crank(tab, 0, twelfths: 1)
+  expect tally(tab) == "1 run · par 4" and entries(tab) == "" and not tab.is_disabled(open_it)
+}
+
+test "an entry with an idler takes the wheels that it needs, and finds the idlers others" {
+  tab = open_tab("/")
+  go_to(tab, :hill_climb)
+  for setting in ["1A", "2B"] { measure(tab, setting, [1, 24]) }
+  build(tab, "40:30 25:12:20 24", level: :hill_climb)
+  open_for(tab, "Lane B idler")
+  expect says(tab) == "1 pairing fits." and entries(tab) == "24:+:12"
+  tab.click("24:+:12")
+  expect ["1", "2", "A", "B"].map(lane => lane_wheels(tab, lane)).join(" ")
+    == "40:30 25:15:20  24:16:12"
+  expect lane_ratios(tab) == "−4/3 5/4 ? 2" and marked(tab) == ["24:+:12"]
+}
+
+test "in the Grand Tour the final drive's shortlist shrinks from a count to a list, and wins" {
+  tab = open_tab("/")
+  go_to(tab, :grand_tour)
+  measure(tab, "1A", [1])
+  build(tab, "34:40", level: :grand_tour)
+  open_for(tab, "Final driver")
+  expect says(tab)
+    == "612 pairings fit. That's too many to list, so try a longer run, or fit other lanes."
+  expect entries(tab) == ""
+
+  measure(tab, "1A", [10, 96, 1008])
+  measure(tab, "2B", [1, 10, 96, 1008])
+  measure(tab, "3C", [1, 10, 96])
+  tab.click("Final driver")
+  expect says(tab).starts_with("86 pairings fit.") and entries(tab) == ""
+  build(tab, "- 26:25 22:15:33", level: :grand_tour)
+  tab.click("Final driver")
+  expect entries(tab) == "31:18 31:21 31:+:21 31:+:18"
+
+  tab.click("31:18")
+  build(tab, "- - - 30:14:38 17:16:35 12:21", level: :grand_tour)
+  tab.click("Try the lock")
+  expect awards(tab).size == 3 and awards(tab)[1] == "11 runs and 1 shortlist, against a par of 12"
+}
+
+test "twenty pairings are listed, and twenty-one aren't" {
+  (notches, count, listed) = each((24, 20, 20), (30, 21, 0))
+  tab = open_tab("/")
+  go_to(tab, :grand_tour)
+  measure(tab, "1A", [1, notches])
+  tab.click(open_it)
+  expect says(tab).starts_with("{count} pairings fit.") and tab.count(css(".entries b")) == listed
+  expect says(tab).contains("try a longer run") == (listed == 0)
+}
