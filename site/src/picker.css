@@ -11,3 +11,8 @@
 .entries small { color: var(--muted-foreground) }
 .entries :global(svg) { position: absolute; right: 3px; bottom: 3px }
 .entries button[aria-pressed="true"] { border-color: #1c6b3f; color: #1c6b3f; background: #dfeccf }
+
+/* The count takes the button's place, so that a double tap can't pick an entry. */
+@media (pointer: coarse) {
+  .shortlist [role="status"] { min-height: 2.25rem }
+}

@@ -1,4 +1,4 @@
-import test_tabs { BrowserTab, css, open_tab }
+import test_tabs { BrowserTab, css, open_blank_tab, open_tab }
 import ./player { build, crank, entries, go_to, lane_ratios, lane_wheels, open_it, tally }
 
 with test_tabs
@@ -136,4 +136,28 @@ test "twenty pairings are listed, and twenty-one aren't" {
   tab.click(open_it)
   expect says(tab).starts_with("{count} pairings fit.") and tab.count(css(".entries b")) == listed
   expect says(tab).contains("try a longer run") == (listed == 0)
+}
+
+test "a shortlist can be opened and picked from by keyboard" {
+  tab = open_tab("/")
+  measure(tab, "1A", [1, 24])
+  tab.focus("Give up")
+  tab.press("tab")
+  expect tab.is_focused(open_it)
+  for key in ["enter", "tab", "tab", "space"] { tab.press(key) }
+  expect lane_wheels(tab, "1") == "16:24" and tab.is_focused("16:24")
+  for key in ["shift+tab", "enter"] { tab.press(key) }
+  expect lane_wheels(tab, "1") == "12:18" and marked(tab) == ["12:18"]
+}
+
+test "a double tap on a phone opens a shortlist without landing on an entry" {
+  tab = open_blank_tab()
+  tab.add_touch_screen()
+  tab.resize(320, 568)
+  tab.visit("/")
+  measure(tab, "1A", [1])
+  tab.focus(open_it)
+  button = tab.bounding_box(open_it)
+  tab.tap(open_it)
+  expect not tab.bounding_box(css(".entries")).overlaps(button)
 }

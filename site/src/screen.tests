@@ -2,7 +2,7 @@ import test_tabs { BoundingBox, BrowserTab, css, open_tab }
 import ./deal { deal }
 import ./geometry { Point }
 import ./level { Lane, Level }
-import ./player { build, crank, give_up, go_to, lane_wheels }
+import ./player { build, crank, give_up, go_to, lane_wheels, open_it }
 import ./train { Peg }
 
 with test_tabs
@@ -74,6 +74,22 @@ test "whichever peg the keyboard is on can be seen, going forward or back" {
   for peg in pegs { step_to(tab, peg.title(), "tab") }
   tab.press("tab")
   for peg in pegs.reversed() { step_to(tab, peg.title(), "shift+tab") }
+}
+
+test "at 320 pixels, the longest shortlist fits and leaves every peg in reach" {
+  set_time_limit(120s)
+  tab = open_tab("/")
+  tab.resize(320, 568)
+  go_to(tab, :grand_tour)
+  crank(tab, 0, twelfths: 1)
+  crank(tab, 2)
+  tab.click(open_it)
+  expect tab.count(css(".entries button")) == 20
+  expect not tab.overflows_horizontally(css("html, .paper, .entries button"))
+  tab.focus("Turn the crank")
+  for peg in train.pegs(:grand_tour) { step_to(tab, peg.title(), "tab") }
+  tab.click("34:40")
+  expect lane_wheels(tab, "1") == "34:40"
 }
 
 fn step_to(tab: BrowserTab, peg: Str, key: Str) {

@@ -1,6 +1,8 @@
 // Tabs share their games, so a box can change while a tab is in the middle of something.
 import test_tabs { BrowserTab, css, open_tab, wait }
-import ./player { build, crank, dials, give_up, lane_ratios, notes, stars, sweep, title }
+import ./player {
+  build, crank, dials, entries, give_up, lane_ratios, notes, open_it, stars, sweep, tally, title,
+}
 
 with test_tabs
 
@@ -98,6 +100,40 @@ test "a tab that hasn't heard of a new box doesn't deal over it" {
 
   tab.click("Another Club Run")
   expect title(tab) == "Club Run · No. 2" and notes(tab) == ["1 | 1A | 1 | 30 | 48"]
+}
+
+test "opening a shortlist or picking an entry for an old box changes nothing in the new one" {
+  is_picking = each(false, true)
+  tab = open_tab("/")
+  crank(tab, 0, twelfths: 1)
+  if is_picking { tab.click(open_it) }
+
+  // The new box has a run and these wheels, so only its number stands in the way.
+  behind_its_back(tab, other => {
+    move_on(other)
+    crank(other, 1)
+  })
+
+  tab.click(if is_picking { "16:24" } else { open_it })
+  expect title(tab) == "Club Run · No. 2" and tally(tab) == "1 run · par 4"
+  expect lane_ratios(tab) == "? ? ? ?" and entries(tab) == ""
+}
+
+test "a shortlist that two tabs open is paid for once" {
+  tab = open_tab("/")
+  crank(tab, 0, twelfths: 1)
+  behind_its_back(tab, other => other.click(open_it))
+  tab.click(open_it)
+  expect tally(tab) == "1 run and 1 shortlist · par 4" and entries(tab).starts_with("12:18")
+}
+
+test "an entry takes no wheel from a lane that another tab has just finished" {
+  tab = open_tab("/")
+  crank(tab, 0, twelfths: 1)
+  tab.click(open_it)
+  behind_its_back(tab, other => build(other, "- 15:12"))
+  tab.click("12:18")
+  expect lane_ratios(tab) == "? −5/4 ? ?" and entries(tab).starts_with("16:24")
 }
 
 test "a game can be played to the end when nothing can be saved" {
