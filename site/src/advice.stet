@@ -58,6 +58,7 @@ type Step =
   | fit_front
   | fit_rear
   | measure_others
+  | measure_last(Lane)
   | fit_other(Lane, Setting)
   | heed_lock(Setting)
   | recheck(Run)
@@ -68,12 +69,19 @@ spec fn is_certain(played: Game) -> Bool {
   fits_notebook(played, played.built) and every other: Train { not is_rival(played, other) }
 }
 
+spec fn has_no_runs(played: Game, lane: Lane) -> Bool {
+  played.box.level.has_lane(lane) and every run in played.runs { not run.setting.engages(lane) }
+}
+
 // What the coach says about the notebook and the train is so.
 spec fn Step.is_true_of(self, played: Game) -> Bool {
   match self {
     :measure_others => any lane: Lane {
-      played.box.level.has_lane(lane) and every run in played.runs { not run.setting.engages(lane) }
+      any other: Lane {
+        lane != other and has_no_runs(played, lane) and has_no_runs(played, other)
+      }
     }
+    :measure_last(last) => every lane: Lane { has_no_runs(played, lane) == (lane == last) }
     :fit_other(lane, measured_at) => played.box.level.has_lane(lane)
       and not played.built.has_pair(lane)
       and measured_at.engages(lane)
@@ -111,16 +119,21 @@ fn next_step(played: Game, setting: Setting) -> Step {
   if last == :try_lock { last } else { step_at(played, setting) else last }
 }
 
-// The steps that come first. There's none once the train fits here, every lane has been measured,
-// and the lock has no complaint.
+// The steps that come first. There's none once every lane has been measured, the train fits any
+// runs here, and the lock has no complaint.
 fn step_at(played: Game, setting: Setting) -> Step? {
   claim match result {
     some(step) => step != :try_lock and step.is_true_of(played)
-    none => not has_unmeasured_lane(played)
+    none => every lane: Lane { not has_no_runs(played, lane) }
   }
 
   if played.runs.is_empty() { return :begin }
-  if clues(played, setting, :road).is_empty() { return :measure_here }
+  unmeasured = unmeasured_lanes(played)
+  complaint = played.fault.map(fault => Step.heed_lock(fault.setting))
+  if not has_runs_at(played, setting) {
+    return if unmeasured.is_empty() { complaint } else { :measure_here }
+  }
+
   if Dial.all.first_where(which => bands(played, setting, which).size > 1) is some(unclear) {
     return :settle(unclear)
   }
@@ -128,8 +141,11 @@ fn step_at(played: Game, setting: Setting) -> Step? {
   if bands(played, setting, :middle).any(band => band.width() > 0.1) { return :measure_closely }
   if not fits(played, setting, :middle) { return :fit_front }
   if not fits(played, setting, :road) { return :fit_rear }
-  if has_unmeasured_lane(played) { return :measure_others }
-  played.fault.map(fault => Step.heed_lock(fault.setting))
+  match unmeasured[..] {
+    [] => complaint
+    [last] => :measure_last(last)
+    else => :measure_others
+  }
 }
 
 fn last_step(played: Game) -> Step {
@@ -144,6 +160,9 @@ fn last_step(played: Game) -> Step {
 
 fn Step.words(self, played: Game, setting: Setting) -> Text {
   (front, rear) = (Lane.front(setting.front), Lane.rear(setting.rear))
+
+  // The later steps also come at a setting with no runs, where there's nothing for a train to fit.
+  is_measured = has_runs_at(played, setting)
   match self {
     :begin => "An eccentric builder sealed this bicycle's gears in a case. Turn the crank, read the dials, and build a train that matches."
     :measure_here =>
@@ -154,9 +173,19 @@ fn Step.words(self, played: Game, setting: Setting) -> Text {
     :fit_front => "Fit lane {front.label()} to match the middle dial. Its ratio is driver ÷ follower, and is negative since the wheels turn opposite ways."
     :fit_rear => "The road dial turns at lane {front.label()} × lane {rear.label()}. Choose a peg in lane {rear.label()}, and fit the ratio that the chart asks for."
     :measure_others => "Your train fits at {setting.label()}. Move both levers, to measure the other two lanes at once."
-    :fit_other(lane, measured_at) => "Your train fits at {setting.label()}, but lane {lane.label()} is still to fit. Move the levers to {measured_at.label()}, where you have its readings."
-    :heed_lock(faulty) => "Your train fits here, but the lock holds. Look again at {faulty.label()}, where a longer turn may show why."
-    :recheck(run) => "Your train fits here, but it disagrees with a run at {run.setting.label()}. Move the levers there, and look at the chart."
+    :measure_last(lane) => "Your train fits at {setting.label()}. Move the levers to {setting.engaging(lane).label()}, to measure lane {lane.label()}."
+    :fit_other(lane, measured_at) => {
+      opening = if is_measured { "Your train fits at {setting.label()}, but lane" } else { "Lane" }
+      "{opening} {lane.label()} is still to fit. Move the levers to {measured_at.label()}, where you have its readings."
+    }
+    :heed_lock(faulty) => {
+      opening = if is_measured { "Your train fits here, but the" } else { "The" }
+      "{opening} lock holds. Look again at {faulty.label()}, where a longer turn may show why."
+    }
+    :recheck(run) => {
+      opening = if is_measured { "Your train fits here, but it" } else { "Your train" }
+      "{opening} disagrees with a run at {run.setting.label()}. Move the levers there, and look at the chart."
+    }
     :tell_apart(run) => "Your train fits the notebook, but other wheels fit too. Try {amount_text(run.notches)} at {run.setting.label()}, where some of them would read differently."
     :try_lock =>
       "Your train fits the whole notebook, and no other ratios from the tray do, so try the lock."
@@ -169,8 +198,12 @@ fn first_run_of(played: Game, lane: Lane) -> Run {
   played.runs.first_where(run => run.setting.engages(lane)) else panic("the lane has a run")
 }
 
-fn has_unmeasured_lane(played: Game) -> Bool {
-  played.box.level.lanes().any(lane => not played.runs.any(run => run.setting.engages(lane)))
+fn has_runs_at(played: Game, setting: Setting) -> Bool {
+  played.runs.any(run => run.setting == setting)
+}
+
+fn unmeasured_lanes(played: Game) -> List<Lane> {
+  played.box.level.lanes().filter(lane => not played.runs.any(run => run.setting.engages(lane)))
 }
 
 fn bands(played: Game, setting: Setting, which: Dial) -> List<Band> {

@@ -92,6 +92,36 @@ test "with every lane measured, the coach names a lane that's still to fit" {
   expect words.contains("Move the levers to 2B")
 }
 
+test "once every lane has a run, the coach asks for none at a setting that has none" {
+  played = game_with(1, [("1A", 1), ("1A", 24), ("2B", 1), ("2B", 24)], "16:24 15:12")
+  expect advice(played, levers("2A"))
+    == "Lane A is still to fit. Move the levers to 1A, where you have its readings."
+}
+
+test "the coach's later steps don't say that the train fits at a setting with no runs" {
+  setting = levers(each("1B", "2A"))
+  var played = game_with(1, [("1A", 1), ("1A", 12), ("2B", 1)], "16:24 36:32 30:18 15:20")
+  expect advice(played, setting).contains("other wheels fit too. Try 2 turns at 2B")
+  played.record(Run { setting: levers("2B"), notches: 24 })
+  expect advice(played, setting).starts_with("Your train disagrees with a run at 2B.")
+  played.try_lock()
+  expect advice(played, setting).starts_with("The lock holds. Look again at 2A")
+}
+
+test "with just one lane unmeasured, the coach names it" {
+  (second, train, words) = each(
+    ("2A", "16:24 15:12 30:18", "Your train fits at 2A. Move the levers to 2B, to measure lane B."),
+    (
+      "1B",
+      "16:24 - 30:18 20:32",
+      "Your train fits at 1B. Move the levers to 2B, to measure lane 2.",
+    ),
+  )
+  played = game_with(1, [("1A", 1), ("1A", 24), (second, 1), (second, 24)], train)
+  expect advice(played, levers(second)) == words
+  expect advice(played, levers("2B")).starts_with("There are no readings at 2B yet.")
+}
+
 table Amount | notches: Notches {
   smallest   | 1
   short      | 12
@@ -134,17 +164,24 @@ test "the coach only suggests a step that can be taken, and can help" (
 
   if is_tried { played.try_lock() }
   if not played.is_sealed() { return }
-  is_all_measured =
-    played.box.level.lanes().all(lane => played.runs.any(run => run.setting.engages(lane)))
+  unmeasured =
+    played.box.level.lanes().filter(lane => played.runs.all(run => not run.setting.engages(lane)))
+  is_all_measured = unmeasured.is_empty()
   for setting in played.box.level.settings() {
     words = advice(played, setting)
     if words.contains("try the lock") { expect played.can_try() and is_all_measured }
     if words.contains("smaller turn") { expect not played.runs.has(Run { setting, notches: 1 }) }
-    if words.contains("no readings") { expect played.runs.all(run => run.setting != setting) }
-    if words.contains("Move both levers") { expect not is_all_measured }
+    has_runs = played.runs.any(run => run.setting == setting)
+    if words.contains("no readings") { expect not has_runs and not is_all_measured }
+    if words.contains("fits at") or words.contains("fits here") { expect has_runs }
+    if words.contains("Move both levers") { expect unmeasured.size == 2 }
+    if words.contains("to measure lane") {
+      expect unmeasured[..] is [lane] and words.ends_with("lane {lane.label()}.")
+    }
+
     if words.contains("still to fit") {
       expect played.box.level.lanes().any(
-        lane => words.contains("lane {lane.label()} is")
+        lane => words.contains(" {lane.label()} is still to fit")
           and not played.built.has_pair(lane)
           and played.runs.any(
             run => run.setting.engages(lane) and words.contains("to {run.setting.label()}")

@@ -13,7 +13,7 @@ test "a run is found for the closest ratios, and for ones that whole turns can't
   expect run.notches == notches
 }
 
-// At a setting with no runs, the coach would go on to ask for 1/12 of a turn instead.
+// At a setting with no runs, a lone long run would leave the chart with many bands.
 test "a setting that has runs is preferred, though a shorter run elsewhere would do" {
   measured = Setting { front: 1, rear: 1 }
   notes = [Setting {}, measured].map(setting => Note {
