@@ -141,6 +141,10 @@ fn step_at(played: Game, setting: Setting) -> Step? {
   if bands(played, setting, :middle).any(band => band.width() > 0.1) { return :measure_closely }
   if not fits(played, setting, :middle) { return :fit_front }
   if not fits(played, setting, :road) { return :fit_rear }
+  prove if unmeasured[..] is [one, other, ..] {
+    one != other and has_no_runs(played, one) and has_no_runs(played, other)
+  }
+
   match unmeasured[..] {
     [] => complaint
     [last] => :measure_last(last)
@@ -203,6 +207,9 @@ fn has_runs_at(played: Game, setting: Setting) -> Bool {
 }
 
 fn unmeasured_lanes(played: Game) -> List<Lane> {
+  claim every lane: Lane { result.has(lane) == has_no_runs(played, lane) }
+  claim result.all_distinct(lane => lane)
+
   played.box.level.lanes().filter(lane => not played.runs.any(run => run.setting.engages(lane)))
 }
 

@@ -207,6 +207,11 @@ pub fn Game.remove(edit self, peg: Peg) {
 // Replaces a whole lane with an entry from its shortlist. A tab that lags may offer one whose
 // wheels have since gone to a finished lane, and that does nothing.
 pub fn Game.fit_lane(edit self, lane: Lane, entry: Pairing) {
+  claim identical(self, old self) or Pairing.of(@built, lane) == entry
+  claim every other: Lane {
+    other == lane or @built.lane_ratio(other) == old @built.lane_ratio(other)
+  }
+
   claim identical(self, old self)
     or identical(self, Game { ..old self, built: @built, fault: none })
 

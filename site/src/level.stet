@@ -63,6 +63,7 @@ const all_lanes: List<Lane> = [
 
 pub fn Level.lanes(self) -> List<Lane> {
   claim every lane: Lane { result.has(lane) == @has_lane(lane) }
+  claim result.all_distinct(lane => lane)
 
   all_lanes.filter(lane => @has_lane(lane))
 }

@@ -2,24 +2,40 @@
 // give the notebook's readings. It works from an Evidence, and so can't see the builder's train.
 import ./dial { Marks, Notches }
 import ./fraction { Fraction }
-import ./level { Lane, Level, Setting }
-import ./pairing { Pairing, Stock }
+import ./game { Game }
+import ./level { Dial, Lane, Level }
+import ./pairing { Pairing, Stock, others_are_part_of }
+import ./puzzle
 import ./rival { Evidence, Note }
+import ./train { Train }
+
+// The ratio of up to two lanes, which is small enough that no sum here can overflow.
+type Product = Fraction where -1600 <= it.top <= 1600 and it.bottom <= 1600
 
 // A reading that a lane has to give. `given` is the product of the other finished lanes that lead
 // to the dial, and `partner` is an unfinished one that does.
-data Demand { given: Fraction, partner: Lane?, notches: Notches, mark: Int }
+data Demand { given: Product, partner: Lane?, notches: Notches, mark: Int }
 
 pub fn shortlist(seen: Evidence, lane: Lane) -> List<Pairing> {
-  (level, marks) = (seen.level, seen.level.marks)
-  stock = Stock.left_for(lane, seen.built, seen.tray, level)
-  buildable = stock.pairings()
-  demands = seen.notes.filter_map(note => demand_of(seen, lane, note))
+  claim every own: Pairing { result.has(own) == belongs(seen, lane, own) }
+  claim every at in 1..result.size { not comes_before(result[at], result[at - 1]) }
 
-  alone = demands.filter(demand => demand.partner is none)
+  marks = seen.level.marks
+  stock = Stock.left_for(lane, seen.built, seen.tray, seen.level)
+  buildable = stock.pairings()
+  demands = demands_on(seen, lane)
+  alone = with_partner(demands, none)
   var found = buildable.filter(own => meets(alone, own.ratio(), marks))
-  for partner in level.lanes() {
-    shared = demands.filter(demand => demand.partner == partner)
+  lanes = seen.level.lanes()
+  for done, partner in lanes {
+    invariant every own: Pairing {
+      found.has(own)
+        == (stock.has(own)
+          and meets(alone, own.ratio(), marks)
+          and every earlier in lanes[..done] { has_a_partner(seen, lane, own, earlier) })
+    }
+
+    shared = with_partner(demands, partner)
     if shared.is_empty() { continue }
     found.retain(
       own => buildable.any(
@@ -31,6 +47,30 @@ pub fn shortlist(seen: Evidence, lane: Lane) -> List<Pairing> {
 
   found.sort_with(comes_before)
   found
+}
+
+spec fn belongs(seen: Evidence, lane: Lane, own: Pairing) -> Bool {
+  Stock.left_for(lane, seen.built, seen.tray, seen.level).has(own)
+    and meets(with_partner(demands_on(seen, lane), none), own.ratio(), seen.level.marks)
+    and every partner in seen.level.lanes() { has_a_partner(seen, lane, own, partner) }
+}
+
+spec fn has_a_partner(seen: Evidence, lane: Lane, own: Pairing, partner: Lane) -> Bool {
+  stock = Stock.left_for(lane, seen.built, seen.tray, seen.level)
+  shared = with_partner(demands_on(seen, lane), partner)
+  shared.is_empty() or any other: Pairing {
+    stock.has(other)
+      and stock.has_both(own, other)
+      and meets(shared, own.ratio().times(other.ratio()), seen.level.marks)
+  }
+}
+
+fn demands_on(seen: Evidence, lane: Lane) -> List<Demand> {
+  seen.notes.filter_map(note => demand_of(seen, lane, note))
+}
+
+fn with_partner(demands: [Demand], partner: Lane?) -> List<Demand> {
+  demands.filter(demand => demand.partner == partner)
 }
 
 fn comes_before(a: Pairing, b: Pairing) -> Bool {
@@ -55,6 +95,119 @@ fn demand_of(seen: Evidence, lane: Lane, note: Note) -> Demand? {
   }
 }
 
-fn meets(demands: [Demand], ratio: Fraction, marks: Marks) -> Bool {
-  demands.all(it => dial.mark_after(it.given.times(ratio), it.notches, marks) == it.mark)
+fn meets(demands: [Demand], ratio: Product, marks: Marks) -> Bool {
+  claim never panics
+
+  demands.all(demand => demand.is_met_by(ratio, marks))
+}
+
+fn Demand.is_met_by(self, ratio: Product, marks: Marks) -> Bool {
+  claim never panics
+
+  dial.mark_after(@given.times(ratio), @notches, marks) == @mark
+}
+
+// If the player's other finished lanes are part of a winning train, that train's pairing for this
+// lane is on the shortlist.
+pub proof fn a_winning_pairing_is_listed(played: Game, lane: Lane, winner: Train) {
+  require played.box.level.has_lane(lane) and others_are_part_of(winner, played.built, lane)
+  require winner.is_from(played.box.tray, played.box.level) and winner.is_complete(played.box.level)
+  require played.box.is_matched_by(winner)
+  claim if shortlist(Evidence.of(played), lane) returns found {
+    Pairing.of(winner, lane) is some(own) and found.has(own)
+  }
+
+  seen = Evidence.of(played)
+  prove every run in played.runs {
+    every which: Dial {
+      played.box.prediction(winner, run, which) == played.box.reading(run, which)
+    }
+  } by {
+    puzzle.a_match_agrees_with_every_run(played.box, winner, run, :middle)
+    puzzle.a_match_agrees_with_every_run(played.box, winner, run, :road)
+  }
+
+  prove every note in seen.notes { gives(winner, seen.level, note) }
+  a_fitting_pairing_belongs(seen, lane, winner)
+}
+
+// A shortlist knows only the tray, the notebook and the player's train.
+pub proof fn alike_games_have_the_same_shortlists(a: Game, b: Game, lane: Lane) {
+  require a.box.level == b.box.level and a.box.tray == b.box.tray and a.runs == b.runs
+  require every run in a.runs {
+    every which: Dial { a.box.reading(run, which) == b.box.reading(run, which) }
+  }
+
+  require identical(a.built, b.built)
+  claim if shortlist(Evidence.of(a), lane) returns ours {
+    if shortlist(Evidence.of(b), lane) returns theirs { ours == theirs }
+  }
+
+  prove identical(Evidence.of(a), Evidence.of(b))
+}
+
+spec fn gives(whole: Train, level: Level, note: Note) -> Bool {
+  level.allows(note.run.setting)
+    and whole.ratio(level, note.run.setting, :middle) is some(middle)
+    and whole.ratio(level, note.run.setting, :road) is some(road)
+    and dial.mark_after(middle, note.run.notches, level.marks) == note.middle
+    and dial.mark_after(road, note.run.notches, level.marks) == note.road
+}
+
+// A train meets a demand with its pairing for the lane, and its pairing for any partner.
+spec fn is_met_in(demand: Demand, whole: Train, seen: Evidence, lane: Lane) -> Bool {
+  own = Pairing.of(whole, lane) else return false
+  partner = demand.partner else return demand.is_met_by(own.ratio(), seen.level.marks)
+  partner != lane
+    and not seen.built.has_pair(partner)
+    and Pairing.of(whole, partner) is some(other)
+    and demand.is_met_by(own.ratio().times(other.ratio()), seen.level.marks)
+}
+
+proof fn a_fitting_pairing_belongs(seen: Evidence, lane: Lane, whole: Train) {
+  require seen.level.has_lane(lane) and others_are_part_of(whole, seen.built, lane)
+  require whole.is_from(seen.tray, seen.level) and whole.is_complete(seen.level)
+  require every note in seen.notes { gives(whole, seen.level, note) }
+  claim Pairing.of(whole, lane) is some(own) and belongs(seen, lane, own)
+
+  prove every note in seen.notes {
+    if demand_of(seen, lane, note) is some(demand) { is_met_in(demand, whole, seen, lane) }
+  } by {
+    a_demand_is_met(seen, lane, whole, note)
+  }
+
+  prove every demand in demands_on(seen, lane) { is_met_in(demand, whole, seen, lane) }
+
+  pairing.the_rest_is_in_stock(whole, seen.built, lane, lane, seen.tray, seen.level)
+  own = Pairing.of(whole, lane) else return
+  prove every partner in seen.level.lanes() { has_a_partner(seen, lane, own, partner) } by {
+    shared = with_partner(demands_on(seen, lane), partner)
+    if shared.size > 0 and Pairing.of(whole, partner) is some(other) {
+      prove is_met_in(shared[0], whole, seen, lane)
+      pairing.the_rest_is_in_stock(whole, seen.built, lane, partner, seen.tray, seen.level)
+      prove meets(shared, own.ratio().times(other.ratio()), seen.level.marks)
+    }
+  }
+}
+
+proof fn a_demand_is_met(seen: Evidence, lane: Lane, whole: Train, note: Note) {
+  require seen.level.has_lane(lane) and others_are_part_of(whole, seen.built, lane)
+  require gives(whole, seen.level, note)
+  claim if demand_of(seen, lane, note) is some(demand) { is_met_in(demand, whole, seen, lane) }
+
+  prove every it: Lane { whole.lane_ratio(it) == Pairing.of(whole, it)?.ratio() }
+  prove every it: Lane {
+    it == lane or not seen.built.has_pair(it) or seen.built.lane_ratio(it) == whole.lane_ratio(it)
+  }
+
+  demand = demand_of(seen, lane, note) else return
+  own = whole.lane_ratio(lane) else return
+  rest = if demand.partner is some(partner) and whole.lane_ratio(partner) is some(other) {
+    own.times(other)
+  } else {
+    own
+  }
+
+  prove whole.ratio(seen.level, note.run.setting, if lane is :front(_) { :middle } else { :road })
+    == demand.given.times(rest)
 }
