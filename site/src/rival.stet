@@ -250,6 +250,14 @@ pub proof fn the_evidence_is_enough(played: Game) {
       seen.tells_apart(other, run) == read_differently(played, other, run)
     }
   }
+
+  prove every other: Train {
+    every run: Run {
+      every which: Dial {
+        seen.mark(other, run, which) == played.box.prediction(other, run, which)
+      }
+    }
+  }
 }
 
 // With no idlers, more wheels can't change a ratio that a train already has.

@@ -37,12 +37,7 @@ pub fn shortlist(seen: Evidence, lane: Lane) -> List<Pairing> {
 
     shared = with_partner(demands, partner)
     if shared.is_empty() { continue }
-    found.retain(
-      own => buildable.any(
-        other => stock.has_both(own, other)
-          and meets(shared, own.ratio().times(other.ratio()), marks)
-      )
-    )
+    found.retain(own => buildable.any(other => meet_together(shared, own, other, stock, marks)))
   }
 
   found.sort_with(comes_before)
@@ -59,9 +54,7 @@ spec fn has_a_partner(seen: Evidence, lane: Lane, own: Pairing, partner: Lane) -
   stock = Stock.left_for(lane, seen.built, seen.tray, seen.level)
   shared = with_partner(demands_on(seen, lane), partner)
   shared.is_empty() or any other: Pairing {
-    stock.has(other)
-      and stock.has_both(own, other)
-      and meets(shared, own.ratio().times(other.ratio()), seen.level.marks)
+    stock.has(other) and meet_together(shared, own, other, stock, seen.level.marks)
   }
 }
 
@@ -93,6 +86,16 @@ fn demand_of(seen: Evidence, lane: Lane, note: Note) -> Demand? {
     some(ratio) => Demand { ..demand, given: front.times(ratio) }
     none => Demand { ..demand, partner: third }
   }
+}
+
+fn meet_together(
+  demands: [Demand],
+  own: Pairing,
+  other: Pairing,
+  stock: Stock,
+  marks: Marks,
+) -> Bool {
+  stock.has_both(own, other) and meets(demands, own.ratio().times(other.ratio()), marks)
 }
 
 fn meets(demands: [Demand], ratio: Product, marks: Marks) -> Bool {
@@ -185,7 +188,13 @@ proof fn a_fitting_pairing_belongs(seen: Evidence, lane: Lane, whole: Train) {
     if shared.size > 0 and Pairing.of(whole, partner) is some(other) {
       prove is_met_in(shared[0], whole, seen, lane)
       pairing.the_rest_is_in_stock(whole, seen.built, lane, partner, seen.tray, seen.level)
-      prove meets(shared, own.ratio().times(other.ratio()), seen.level.marks)
+      prove meet_together(
+        shared,
+        own,
+        other,
+        Stock.left_for(lane, seen.built, seen.tray, seen.level),
+        seen.level.marks,
+      )
     }
   }
 }
