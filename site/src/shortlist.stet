@@ -44,6 +44,8 @@ pub fn shortlist(seen: Evidence, lane: Lane) -> List<Pairing> {
   found
 }
 
+// A pairing can be built, meets the demands that are on it alone, and meets the rest with some
+// pairing for each unfinished lane, which is tried by itself.
 spec fn belongs(seen: Evidence, lane: Lane, own: Pairing) -> Bool {
   Stock.left_for(lane, seen.built, seen.tray, seen.level).has(own)
     and meets(with_partner(demands_on(seen, lane), none), own.ratio(), seen.level.marks)
@@ -127,6 +129,8 @@ pub proof fn a_winning_pairing_is_listed(played: Game, lane: Lane, winner: Train
     }
   } by {
     puzzle.a_match_agrees_with_every_run(played.box, winner, run, :middle)
+
+    // A front lane needs the middle dial's readings, and any other lane the road dial's.
     puzzle.a_match_agrees_with_every_run(played.box, winner, run, :road)
   }
 
@@ -145,10 +149,9 @@ pub proof fn alike_games_have_the_same_shortlists(a: Game, b: Game, lane: Lane) 
   claim if shortlist(Evidence.of(a), lane) returns ours {
     if shortlist(Evidence.of(b), lane) returns theirs { ours == theirs }
   }
-
-  prove identical(Evidence.of(a), Evidence.of(b))
 }
 
+// A train would have given both of a note's readings.
 spec fn gives(whole: Train, level: Level, note: Note) -> Bool {
   level.allows(note.run.setting)
     and whole.ratio(level, note.run.setting, :middle) is some(middle)
@@ -204,7 +207,6 @@ proof fn a_demand_is_met(seen: Evidence, lane: Lane, whole: Train, note: Note) {
   require gives(whole, seen.level, note)
   claim if demand_of(seen, lane, note) is some(demand) { is_met_in(demand, whole, seen, lane) }
 
-  prove every it: Lane { whole.lane_ratio(it) == Pairing.of(whole, it)?.ratio() }
   prove every it: Lane {
     it == lane or not seen.built.has_pair(it) or seen.built.lane_ratio(it) == whole.lane_ratio(it)
   }
