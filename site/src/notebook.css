@@ -13,3 +13,11 @@ section :global(th button) { flex-direction: row }
   section :global(th), section :global(td) { min-width: 0 !important; padding-inline: 0 6px; white-space: normal }
   .reading span { font-size: 0.75rem }
 }
+
+/* On a small phone, the arrows go under the headings, and "yours too" may take a second line. */
+@media (max-width: 420px) {
+  section :global(th) { vertical-align: top }
+  section :global(th button) { flex-direction: column; align-items: start; gap: 0 }
+  section :global(th:last-child), section :global(td:last-child) { padding-inline-end: 0 }
+  .reading span { white-space: normal }
+}
