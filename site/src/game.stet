@@ -12,12 +12,16 @@ pub type Stars = Int where 0 <= it <= 3
 // Which box a game is about, as it's written on the nameplate.
 pub data BoxId { level: Level, serial: Int }
 
+// The part of one box's game that a change of wheels can alter, and so all that Undo brings back.
+pub type Snapshot { pub readonly id: BoxId, pub readonly built: Train, pub readonly fault: Fault? }
+
 pub type Move =
   | record(Run)
   | open_shortlist(Lane)
   | fit(Peg, Teeth)
   | remove(Peg)
   | fit_lane(Lane, Pairing)
+  | restore(Snapshot)
   | try_lock
   | force_open
 
@@ -85,7 +89,8 @@ pub fn Game.play(edit self, move: Move) {
     or (move == :force_open and @outcome == :forced)
 
   // The player's wheels stay where they are, unless the move is about a wheel.
-  claim move is :fit(_, _) | :remove(_) | :fit_lane(_, _) or identical(@built, old @built)
+  claim move is :fit(_, _) | :remove(_) | :fit_lane(_, _) | :restore(_)
+    or identical(@built, old @built)
 
   // No move on a sealed case is ignored, or taken for another.
   claim if old @outcome == :sealed {
@@ -96,6 +101,7 @@ pub fn Game.play(edit self, move: Move) {
       :remove(peg) => not @built.wheels.has(peg)
       :fit_lane(lane, entry) => entry.fitted(lane, old @built, @box.tray, @box.level) is none
         or Pairing.of(@built, lane) == entry
+      :restore(earlier) => not old @can_restore(earlier) or identical(@snapshot(), earlier)
       :try_lock =>
         (@outcome == :solved) == (@built.is_complete(@box.level) and @box.is_matched_by(@built))
       :force_open => @outcome == :forced
@@ -108,6 +114,7 @@ pub fn Game.play(edit self, move: Move) {
     :fit(peg, wheel) => @fit(peg, wheel)
     :remove(peg) => @remove(peg)
     :fit_lane(lane, entry) => @fit_lane(lane, entry)
+    :restore(earlier) => @restore(earlier)
     :try_lock => @try_lock()
     :force_open => @force_open()
   }
@@ -218,6 +225,31 @@ pub fn Game.fit_lane(edit self, lane: Lane, entry: Pairing) {
   if not @is_sealed() or Pairing.of(@built, lane) == entry { return }
   @built = entry.fitted(lane, @built, @box.tray, @box.level) else return
   @fault = none
+}
+
+pub fn Game.snapshot(self) -> Snapshot { Snapshot { id: @box_id(), built: @built, fault: @fault } }
+
+// A save that's been edited may have other wheels under the same box number, so the number alone
+// isn't enough.
+pub fn Game.can_restore(self, earlier: Snapshot) -> Bool {
+  @is_sealed()
+    and earlier.id == @box_id()
+    and earlier.built.is_from(@box.tray, @box.level)
+    and (earlier.fault is not some(fault)
+      or (@box.level.allows(fault.setting) and @box.fault_in(earlier.built) is not none))
+}
+
+// Puts back the wheels and the lock's complaint. Runs, shortlists and wrong tries stay paid for.
+pub fn Game.restore(edit self, earlier: Snapshot) {
+  claim if old @can_restore(earlier) {
+    identical(self, Game { ..old self, built: earlier.built, fault: earlier.fault })
+  } else {
+    identical(self, old self)
+  }
+
+  if not @can_restore(earlier) { return }
+  @built = earlier.built
+  @fault = earlier.fault
 }
 
 // Whether the train is ready for the lock, which won't take the same one twice in a row.

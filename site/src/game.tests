@@ -115,3 +115,41 @@ test "each shortlist counts once against par, however often it's opened" {
   game.try_lock()
   expect game.spent_text() == spent and game.stars() == stars
 }
+
+test "restoring brings back the wheels and the complaint, and refunds no run, shortlist or try" {
+  var game = game_of(:club_run, "1A:1", "16:24 15:12 30:18 32:20")
+  game.try_lock()
+  earlier = game.snapshot()
+  game.build("24:16")
+  game.record(Run { setting: Setting {}, notches: 24 })
+  game.open_shortlist(:front(0))
+  game.try_lock()
+  expect game.fault is some(Fault { dial: :middle, .. })
+
+  game.play(:restore(earlier))
+  expect text_of(:club_run, game.built) == "16:24 15:12 30:18 32:20" and not game.can_try()
+  expect game.fault == Fault { setting: Setting { rear: 1 }, dial: :road, mistake: :too_fast }
+  expect game.spent_text() == "2 runs and 1 shortlist" and game.wrong_tries == 2
+}
+
+test "a snapshot does nothing to an open case, or to another box that has the same wheels" {
+  earlier = game_of(:club_run, "", "16:24").snapshot()
+  var opened = Game(:club_run, 1)
+  opened.force_open()
+  for other in [opened, Game(:club_run, 2), Game(:hill_climb, 1)] {
+    expect earlier.built.is_from(other.box.tray, other.box.level)
+    var game = copy other
+    game.restore(earlier)
+    expect game == other
+  }
+}
+
+test "an edited save gets no wheel that its tray lacks, and no complaint about a right train" {
+  // This has the first box's number, but it has no 20, and the second train opens it.
+  edited = Game { serial: 1, box: puzzle_of(:club_run, "12:18 15:16 30:24 32:36", [40]) }
+  var first = game_of(:club_run, "", each("20:24", "12:18 15:16 30:24 32:36"))
+  first.try_lock()
+  var game = copy edited
+  game.restore(first.snapshot())
+  expect game == edited
+}
