@@ -170,6 +170,7 @@ test "the rules open and close" {
   tab.click("How to play")
   expect tab.has_text(role(:dialog), "less than 5 times as fast as the crank")
   expect tab.has_text(role(:dialog), "Each lane's counts as one run against par")
+  expect tab.has_text(role(:dialog), "Undo takes back your last change of wheels")
   tab.click("Back to the bench")
   expect not tab.is_visible(role(:dialog))
 }

@@ -35,7 +35,8 @@ view Rules() {
     </li>
     <li>
       <b>"Build. "</b>
-      "The bench is laid out like the inside of the case, and each lever picks one lane. A lane's ratio is its driver's teeth divided by its follower's. It's negative, or counterclockwise, unless there's an idler between them. Ratios multiply along the way."
+      "The bench is laid out like the inside of the case, and each lever picks one lane. A lane's ratio is its driver's teeth divided by its follower's. It's negative, or counterclockwise, unless there's an idler between them. Ratios multiply along the way. "
+      "Undo takes back your last change of wheels, and then the one before. It's free, but it doesn't take back a run, a shortlist or a wrong try."
     </li>
     <li>
       <b>"Or use a shortlist. "</b>

@@ -1,4 +1,4 @@
-// The buttons that open the case, and what the lock says about a wrong train.
+// The buttons that undo a change and open the case, and what the lock says about a wrong train.
 import icons { Icon }
 import widgets/dialog
 import ./puzzle { Fault }
@@ -20,10 +20,15 @@ pub view Lock() {
         "Every lane is fitted. Another try costs nothing."
       }
     </p>
-    <button class="ghost" on.click={await give_up()}>"Give up"</button>
-    <button class="primary" disabled={not @played.can_try()} on.click={session.try_lock()}>
-      <Icon name={icons.key_round}/>"Try the lock"
-    </button>
+    <div class="buttons">
+      <button class="ghost" disabled={not session.can_undo} on.click={session.undo()}>
+        <Icon name={icons.undo_2}/>"Undo"
+      </button>
+      <button class="ghost" on.click={await give_up()}>"Give up"</button>
+      <button class="primary" disabled={not @played.can_try()} on.click={session.try_lock()}>
+        <Icon name={icons.key_round}/>"Try the lock"
+      </button>
+    </div>
   </div>
 }
 

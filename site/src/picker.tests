@@ -1,5 +1,7 @@
 import test_tabs { BrowserTab, css, open_blank_tab, open_tab }
-import ./player { build, crank, entries, go_to, lane_ratios, lane_wheels, open_it, tally }
+import ./player {
+  build, crank, entries, go_to, lane_ratios, lane_wheels, measure, open_for, open_it, tally,
+}
 
 with test_tabs
 
@@ -8,18 +10,6 @@ fn says(tab: BrowserTab) -> Text { tab.texts(css(".shortlist p")).first() else "
 fn marked(tab: BrowserTab) -> List<Text> { tab.texts(css(`.entries [aria-pressed="true"] b`)) }
 
 fn awards(tab: BrowserTab) -> List<Text> { tab.texts(css(".awards .won")) }
-
-// Makes runs at a setting such as "2B". The amounts are in twelfths of a turn.
-fn measure(tab: BrowserTab, setting: Str, amounts: [Int]) {
-  tab.click("Front lever {setting[..1]}")
-  tab.click("Rear lever {setting[1..]}")
-  for notches in amounts { crank(tab, notches / 12, twelfths: notches % 12) }
-}
-
-fn open_for(tab: BrowserTab, peg: Str) {
-  tab.click(peg)
-  tab.click(open_it)
-}
 
 test "a shortlist shows nothing until it's opened, and then follows each run in every tab" {
   tab = open_tab("/")

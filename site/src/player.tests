@@ -62,3 +62,21 @@ pub const open_it = "Open it, for one run against par"
 pub fn entries(tab: BrowserTab) -> Text { tab.texts(css(".entries b")).join(" ") }
 
 pub fn tally(tab: BrowserTab) -> Text { tab.texts(css(".tally")).join("") }
+
+// Makes runs at a setting such as "2B". The amounts are in twelfths of a turn.
+pub fn measure(tab: BrowserTab, setting: Str, amounts: [Int]) {
+  tab.click("Front lever {setting[..1]}")
+  tab.click("Rear lever {setting[1..]}")
+  for notches in amounts { crank(tab, notches / 12, twelfths: notches % 12) }
+}
+
+pub fn open_for(tab: BrowserTab, peg: Str) {
+  tab.click(peg)
+  tab.click(open_it)
+}
+
+// The wheels on a bench of four lanes, written as train_of reads them.
+pub fn bench(tab: BrowserTab) -> Text {
+  lanes = ["1", "2", "A", "B"].map(lane => lane_wheels(tab, lane))
+  lanes.map(wheels => if wheels.is_empty() { "-" } else { wheels }).join(" ")
+}

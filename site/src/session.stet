@@ -1,6 +1,7 @@
 // The game that's being played, and the state of the case's controls.
 import storage
 import widgets/toasts
+import ./changes { Changes }
 import ./crank
 import ./game { BoxId, Move, Stars }
 import ./level { Lane, Level, Setting }
@@ -26,6 +27,10 @@ pub var levers = Setting {}
 // The peg that the next wheel from the tray goes on.
 pub var chosen_peg = first_peg
 
+// These aren't saved, so each tab has its own.
+var own_changes = Changes()
+pub live can_undo = @own_changes.can_undo(@box_id)
+
 var latest: Run? = none
 
 // The run that was made last, for as long as the levers are where they were.
@@ -43,10 +48,19 @@ pub fn best_stars(at: Level) -> Stars { @saved.value.stars(at) }
 // has to name the box that it began on.
 fn play(id: BoxId, move: Move) { @saved.change(it => it.play(id, move)) }
 
+// Undo goes back to how the bench stood in that newest save, and not to what this tab last showed.
+fn change_wheels(move: Move) {
+  id = @box_id
+  if @saved.change(it => changes.make(edit it, id, move)) is some(before) {
+    @own_changes.remember(before)
+  }
+}
+
 // Another tab may deal the next box at any moment.
 task follow_box {
   restart on @box_id
 
+  @own_changes.move_on_to(@box_id)
   reset_controls()
 }
 
@@ -105,20 +119,25 @@ pub fn fit(peg: Peg, wheel: Teeth) {
     return
   }
 
-  play(@box_id, :fit(peg, wheel))
+  change_wheels(:fit(peg, wheel))
   follower = Peg { ..peg, role: :follower }
   choose(
     if peg.role == :driver and not @current.built.wheels.has(follower) { follower } else { peg }
   )
 }
 
-pub fn remove(peg: Peg) { play(@box_id, :remove(peg)) }
+pub fn remove(peg: Peg) { change_wheels(:remove(peg)) }
 
 pub fn open_shortlist(lane: Lane) { play(@box_id, :open_shortlist(lane)) }
 
 pub fn fit_lane(lane: Lane, entry: Pairing) {
-  play(@box_id, :fit_lane(lane, entry))
+  change_wheels(:fit_lane(lane, entry))
   @levers = @levers.engaging(lane)
+}
+
+pub fn undo() {
+  before = @own_changes.take_last(@current.snapshot()) else return
+  play(before.id, :restore(before))
 }
 
 // If the lock finds a fault, the levers go to where it is.
