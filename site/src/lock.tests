@@ -134,3 +134,17 @@ test "the next box has nothing to undo, whichever tab deals it and wherever this
   tab.click("Undo")
   expect bench(tab) == "- - - -" and tab.is_disabled("Undo")
 }
+
+test "Undo works by keyboard, and Tab goes on from it once it's disabled" {
+  tab = open_tab("/")
+  build(tab, "16:24")
+  tab.focus("36 teeth")
+  tab.press("tab")
+  expect tab.is_focused("Undo")
+  tab.press("enter")
+  expect bench(tab) == "16 - - -" and tab.is_focused("Undo")
+  for key in ["space", "space"] { tab.press(key) }
+  expect bench(tab) == "- - - -" and tab.is_disabled("Undo")
+  tab.press("tab")
+  expect tab.is_focused("Give up")
+}

@@ -1,8 +1,8 @@
-import test_tabs { BoundingBox, BrowserTab, css, open_tab }
+import test_tabs { BoundingBox, BrowserTab, css, open_blank_tab, open_tab }
 import ./deal { deal }
 import ./geometry { Point }
 import ./level { Lane, Level }
-import ./player { build, crank, give_up, go_to, lane_wheels, notes, open_it }
+import ./player { bench, build, crank, give_up, go_to, lane_wheels, notes, open_it }
 import ./train { Peg }
 
 with test_tabs
@@ -90,6 +90,36 @@ test "at 320 pixels, the longest shortlist fits and leaves every peg in reach" {
   for peg in train.pegs(:grand_tour) { step_to(tab, peg.title(), "tab") }
   tab.click("34:40")
   expect lane_wheels(tab, "1") == "34:40"
+}
+
+test "at 320 pixels, every peg is in reach, and the tray's buttons share a row that keeps still" {
+  set_time_limit(120s)
+  tab = open_blank_tab()
+  if each(false, true) { tab.add_touch_screen() }
+  tab.resize(320, 568)
+  tab.visit("/")
+  crank(tab, 99, twelfths: 11)
+  crank(tab, 2)
+  build(tab, "16:24 - 30:18 -")
+  tab.focus("Turn the crank")
+  for peg in train.pegs(:club_run) { step_to(tab, peg.title(), "tab") }
+  buttons = tab.bounding_boxes(css(".lock button"))
+  expect tab.texts(css(".lock button")) == ["Undo", "Give up", "Try the lock"]
+  for button in buttons {
+    expect 0.0 <= button.x and button.x + button.width <= 320.0
+    expect button.y == buttons[0].y and button.y + button.height <= 568.0
+    expect buttons.count(other => other.overlaps(button)) == 1
+  }
+
+  // The complaint is taller than what it replaces, and a finger may be about to tap again.
+  build(tab, "- 15:12 - 32:20")
+  tab.click("Try the lock")
+  tab.click("32 teeth")
+  place = tab.bounding_box("Undo")
+  tab.click("Undo")
+  expect tab.count(css(".fault")) == 1 and tab.bounding_box("Undo") == place
+  tab.double_click("Undo")
+  expect bench(tab) == "16:24 15:12 30:18 -"
 }
 
 fn step_to(tab: BrowserTab, peg: Str, key: Str) {
