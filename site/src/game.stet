@@ -252,6 +252,12 @@ pub fn Game.restore(edit self, earlier: Snapshot) {
   @fault = earlier.fault
 }
 
+// However the game has gone since, and in whichever tab, a sealed case takes its own snapshot back.
+pub proof fn can_go_back(before: Game, now: Game) {
+  require follows(before, now) and now.outcome == :sealed
+  claim now.can_restore(before.snapshot())
+}
+
 // Whether the train is ready for the lock, which won't take the same one twice in a row.
 pub fn Game.can_try(self) -> Bool {
   claim if @outcome == :sealed and @built.is_complete(@box.level) and @box.is_matched_by(@built) {

@@ -91,6 +91,13 @@ pub fn Progress.play(edit self, id: BoxId, move: Move) {
 
   claim every other: Level { other == id.level or is_alike_at(old self, self, other) }
 
+  // Whichever box the page names, Undo alters none but the one that the change was made to.
+  claim every level: Level {
+    if move is :restore(earlier) and old @game(level).box_id() != earlier.id {
+      identical(@game(level), old @game(level))
+    }
+  }
+
   var played = @game(id.level)
   if played.box_id() != id { return }
   played.play(move)
