@@ -24,6 +24,13 @@ pub fn sweep(tab: BrowserTab, twelfths: [Int]) {
 
 pub fn dials(tab: BrowserTab) -> List<Text> { tab.texts(css(".dial output")) }
 
+pub fn caption(tab: BrowserTab) -> Text { tab.texts(css("figure:has(.handle) b")).join("") }
+
+// The crank's caption, the middle dial and the road dial, as in "12 turns, 0, 20".
+pub fn case_reads(tab: BrowserTab) -> Text {
+  "{caption(tab)}, {dials(tab).map(reading => reading.cut(' ').0).join(", ")}"
+}
+
 // Fits the wheels of a train, which is written as train_of reads it.
 pub fn build(tab: BrowserTab, text: Str, level: Level = :club_run) {
   for peg, wheel in train_of(level, text).wheels {
