@@ -1,5 +1,10 @@
-import test_tabs { open_tab, wait }
-import ./player { caption, case_reads, crank, notes }
+import random
+import test_tabs { BrowserTab, open_tab, wait }
+import ./deal { deal }
+import ./dial { amount_text, turns_text }
+import ./level { Dial, Level, Setting }
+import ./player { caption, case_reads, crank, notes, sweep }
+import ./puzzle { Run }
 
 with test_tabs
 
@@ -37,4 +42,75 @@ test "during a run the caption gives its amount, and the button is disabled but 
   wait(2s)
   expect case_reads(tab) == "5 turns, 40, 33"
   expect tab.is_enabled("Turn the crank") and tab.is_focused("Turn the crank")
+}
+
+// What the player has done at the case. Its levers are worked by key, which leaves the mouse free.
+data Model {
+  levers: Setting = Setting {},
+  chosen: Notches = 12,
+  by_button: Run? = none,
+  by_hand: Run? = none,
+  last: Run? = none,
+}
+
+type Step = choose | press_button | press_in_field | finish | front | rear | take_hold | let_go
+
+fn Model.take_step(edit self, tab: BrowserTab, step: Step, notches: Notches) {
+  is_moving = @by_button is not none or @by_hand is not none
+  match step {
+    :choose => {
+      tab.press_in(turns_text(notches), "enter")
+      @chosen = notches
+    }
+    :press_button | :press_in_field => {
+      tab.press_in(if step == :press_button { "Turn the crank" } else { "Whole turns" }, "enter")
+      if not is_moving { @by_button = Run { setting: @levers, notches: @chosen } }
+    }
+    :finish => {
+      wait(3s)
+      if @by_button.take() is some(run) { @last = run }
+    }
+    :front => {
+      tab.press_in("Front lever {@levers.label()[..1]}", "right")
+      @levers.front = 1 - @levers.front
+    }
+    :rear => {
+      tab.press_in("Rear lever {@levers.label()[1..]}", "right")
+      @levers.rear = 1 - @levers.rear
+    }
+    :take_hold => if not is_moving {
+      sweep(tab, [0])
+      tab.pointer_down()
+      sweep(tab, [4, 7])
+      @by_hand = Run { setting: @levers, notches: 7 }
+    }
+    :let_go => if @by_hand.take() is some(run) {
+      tab.pointer_up()
+      @last = run
+      @chosen = run.notches
+    }
+  }
+}
+
+fn Model.reads(self) -> Text {
+  if (@by_button else @by_hand) is some(run) { return "{amount_text(run.notches)}, …, …" }
+  if @last is some(run) and run.setting == @levers {
+    marks = Dial.all.map(which => "{deal(Level.club_run, 1).reading(run, which)}")
+    return "{amount_text(run.notches)}, {marks.join(", ")}"
+  }
+
+  "0 turns, 0, 0"
+}
+
+test "whatever is done at the case, uncovered dials read as the caption and the levers say" {
+  set_time_limit(120s)
+  var rng = random.new(each(1..=4)), model = Model {}
+  tab = open_tab("/")
+  tab.set_frame_rate(4)
+  for _ in 0..50 {
+    step = Step.all[rng.below(Step.all.size)]
+    model.take_step(tab, step, quick_amounts[rng.below(quick_amounts.size)])
+    expect case_reads(tab) == model.reads()
+    expect tab.is_disabled("Turn the crank") == model.reads().ends_with("…")
+  }
 }
