@@ -31,7 +31,7 @@ button.primary {
   border-color: var(--brass-dark);
 }
 
-button.primary:hover:enabled { filter: brightness(1.08) }
+button.primary:hover:enabled:not([aria-disabled="true"]) { filter: brightness(1.08) }
 
 /* The case's green enamel, with a brass rim and a rivet in each corner. */
 .enamel {

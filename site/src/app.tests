@@ -48,7 +48,7 @@ test "an amount that the crank can't make is refused, with a reason" {
   expect tab.is_disabled("Turn the crank")
   expect tab.has_text(role(:alert), "from 1/12 of a turn to 100 turns")
   tab.click("1/4")
-  expect not tab.is_disabled("Turn the crank") and tab.is_visible("1/4 turn")
+  expect not tab.is_disabled("Turn the crank") and tab.attribute("1/4", "aria-pressed") == "true"
 }
 
 fn advises(tab: BrowserTab, words: Str) -> Bool { tab.has_text(css(".advice"), words) }

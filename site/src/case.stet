@@ -21,7 +21,7 @@ pub view SealedCase() {
   <section class="case enamel" aria-label="The sealed case">
     <h2 class="nameplate">{session.box_title}</h2>
     <div class="instruments">
-      <Crank amount={@amount} on.wound={choose(value)}/>
+      <Crank on.wound={choose(value)}/>
       for which in Dial.all {
         <DialFace
           title={which.title}
@@ -55,7 +55,10 @@ pub view SealedCase() {
         <select aria-label="Part of a turn" value={edit @twelfths}>
           for part in 0..notches_per_turn { <option value="{part}">"+ {turns_text(part)}"</option> }
         </select>
-        <button class="primary" disabled={@amount is none}>"Turn the crank"</button>
+        // A button that's `disabled` would lose the keyboard's focus for each run.
+        <button class="primary" disabled={@amount is none} aria-disabled={crank.is_moving}>
+          "Turn the crank"
+        </button>
       </div>
       if @amount is none {
         <p role="alert">
@@ -67,10 +70,7 @@ pub view SealedCase() {
 }
 
 // The crank can be wound round by hand, as well as by the button.
-view Crank(amount: Notches?, on.wound: Notches) {
-  live caption =
-    (crank.wound_notches else amount).map(notches => dial.amount_text(notches)) else "–"
-
+view Crank(on.wound: Notches) {
   <figure>
     <div
       class="handle"
@@ -81,7 +81,7 @@ view Crank(amount: Notches?, on.wound: Notches) {
     >
       <CrankArm turns={crank.turns}/>
     </div>
-    <figcaption>"Crank" <b>{@caption}</b></figcaption>
+    <figcaption>"Crank" <b>{dial.amount_text(crank.shown_notches)}</b></figcaption>
   </figure>
 }
 

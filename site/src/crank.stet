@@ -9,7 +9,7 @@ import ./session
 // Any other pointer is ignored.
 data Grip { pointer: Int, angle: F64, box: BoxId, setting: Setting }
 
-type Motion = resting | turning(turns: F64) | winding(turns: F64, grip: Grip)
+type Motion = resting | turning(turns: F64, goal: Notches) | winding(turns: F64, grip: Grip)
 
 var motion = Motion.resting
 
@@ -20,20 +20,21 @@ pub live shown_run: Run? = if @is_moving { none } else { session.last_run }
 
 // How far the crank has gone from zero.
 pub live turns = match @motion {
-  :turning(so_far) | :winding(so_far, _) => so_far
-  :resting => F64(@shown_run?.notches else 0) / F64(notches_per_turn)
+  :turning(so_far, _) | :winding(so_far, _) => so_far
+  :resting => F64(@shown_notches) / F64(notches_per_turn)
 }
 
-// The notch that a hand has wound the crank to, while it's holding it.
-pub live wound_notches: Int? = if @motion is :winding(so_far, _) {
-  (so_far * F64(notches_per_turn)).round().to_int_clamped()
-} else {
-  none
+// The amount of the run that's under way, or else of the one that the dials show.
+pub live shown_notches: Int = match @motion {
+  :turning(_, goal) => goal
+  :winding(so_far, _) => (so_far * F64(notches_per_turn)).round().to_int_clamped()
+  :resting => @shown_run?.notches else 0
 }
 
 pub action turn(notches: Notches) {
   skip if running
 
+  if @is_moving { return }
   id = session.box_id
   run = Run { setting: session.levers, notches }
   if not prefers_stillness() { await play_out(notches) }
@@ -46,12 +47,13 @@ pub fn prefers_stillness() -> Bool { Window.matches_media("(prefers-reduced-moti
 // A long run takes a little longer to watch than a short one, and each eases in and out.
 fn play_out(notches: Notches) {
   milliseconds = 600.0 + 200.0 * F64(notches).ln()
-  @motion = :turning(0.0)
+  @motion = :turning(0.0, notches)
   start = await Window.next_frame()
   loop {
     part = (await Window.next_frame() - start) / milliseconds
     if part >= 1.0 { return }
-    @motion = :turning(part * part * (3.0 - 2.0 * part) * F64(notches) / F64(notches_per_turn))
+    eased = part * part * (3.0 - 2.0 * part)
+    @motion = :turning(eased * F64(notches) / F64(notches_per_turn), notches)
   }
 }
 
@@ -74,7 +76,7 @@ pub fn wind(pointer: Int, angle: F64) {
 // Lets go of the crank, which makes a run unless it's still at zero.
 pub fn release(pointer: Int) -> Notches? {
   grip = try grip_of(pointer)
-  wound = try @wound_notches
+  wound = @shown_notches
   @motion = :resting
   notches = try Notches.of(wound)
   session.record(grip.box, Run { setting: grip.setting, notches })

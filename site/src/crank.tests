@@ -1,5 +1,5 @@
 import test_tabs { css, open_blank_tab, open_tab, wait }
-import ./player { build, dials, notes, sweep }
+import ./player { build, caption, dials, notes, sweep }
 
 with test_tabs
 
@@ -52,7 +52,7 @@ test "the crank can't be wound back past zero, or on past a hundred turns" {
   sweep(tab, [0])
   tab.pointer_down()
   sweep(tab, [-2, -4, -1])
-  expect tab.texts(css("figure:has(.handle) b")) == ["1/4 turn"]
+  expect caption(tab) == "1/4 turn"
   sweep(tab, List.filled_by(250, step => 4 + 5 * step))
   tab.pointer_up()
   expect notes(tab) == ["1 | 1A | 100 | 20 | 7"]
@@ -94,7 +94,7 @@ test "a run is as long as the first hand wound it, whatever else touches the cra
     if meddler == :finger_that_leaves { tab.finger_up(finger: 2) }
   }
 
-  expect notes(tab) == [] and tab.texts(css("figure:has(.handle) b")) == ["1/4 turn"]
+  expect notes(tab) == [] and caption(tab) == "1/4 turn"
   tab.finger_move(handle, middle, middle + 40.0)
   tab.finger_up()
   expect notes(tab) == ["1 | 1A | 1/2 | 40 | 33"]
