@@ -1,5 +1,6 @@
-import test_tabs { css, open_blank_tab, open_tab, wait }
-import ./player { build, caption, dials, notes, sweep }
+import test_tabs { BrowserTab, css, open_blank_tab, open_tab, wait }
+import ./geometry { Point, polar }
+import ./player { build, caption, case_reads, dials, notes, open_touch_screen, sweep }
 
 with test_tabs
 
@@ -134,4 +135,60 @@ test "however the crank is turned, and whatever moves a lever meanwhile, the run
   expect tab.is_checked(moved) and notes(tab) == []
   if is_by_hand { tab.pointer_up() } else { wait(1s) }
   expect notes(tab) == ["1 | 2B | 1/4 | 41 yours too | 12 yours too"]
+}
+
+const small_turn_message = "For a small turn, use the “Turn the crank” button."
+
+// Draws a finger through these points, which are in pixels from the crank's hub, and lifts it.
+fn stroke(tab: BrowserTab, points: [Point]) {
+  handle = css(".handle")
+  box = tab.bounding_box(handle)
+  for index, point in points {
+    (x, y) = (box.width / 2.0 + point.x, box.height / 2.0 + point.y)
+    if index == 0 { tab.finger_down(handle, x, y) } else { tab.finger_move(handle, x, y) }
+  }
+
+  tab.finger_up()
+}
+
+fn wind_by_finger(tab: BrowserTab, twelfths: [Int]) {
+  stroke(tab, twelfths.map(notch => polar(40.0, F64(notch) / 12.0)))
+}
+
+test "a swipe that starts on the crank spends no run, and says to use the button" {
+  set_time_limit(120s)
+  (across, down) = each((0.3, -150.0), (0.7, 150.0))
+  tab = open_touch_screen(390, 664)
+  player.crank(tab, 2)
+  arm = tab.attribute(css(".crank .arm"), "transform")
+  tab.tap(css(".handle"))
+  expect case_reads(tab) == "2 turns, 40, 13" and not tab.is_visible(small_turn_message)
+
+  x = (across - 0.5) * tab.bounding_box(css(".handle")).width
+  stroke(tab, [Point { x }, Point { x, y: down }])
+  expect notes(tab) == ["1 | 1A | 2 | 40 | 13"]
+  expect case_reads(tab) == "2 turns, 40, 13" and tab.is_visible(small_turn_message)
+  expect tab.attribute("2", "aria-pressed") == "true"
+  expect tab.attribute(css(".crank .arm"), "transform") == arm
+  wait(6s)
+  expect not tab.is_visible(small_turn_message)
+}
+
+test "a finger makes a run from 7/12 of a turn, and a mouse from less" {
+  set_time_limit(120s)
+  tab = open_touch_screen(390, 664)
+  wind_by_finger(tab, [0, 3, 6])
+  expect notes(tab) == [] and case_reads(tab) == "0 turns, 0, 0"
+
+  // It's where the finger lets go that counts, and not how far it has been.
+  wind_by_finger(tab, [0, 3, 6, 9, 6])
+  expect notes(tab) == []
+  wind_by_finger(tab, [0, 3, 6, 7])
+  expect case_reads(tab) == "7/12 turn, 37, 39"
+  sweep(tab, [0])
+  tab.pointer_down()
+  sweep(tab, [3])
+  tab.pointer_up()
+  expect case_reads(tab) == "1/4 turn, 50, 17"
+  expect notes(tab) == ["2 | 1A | 1/4 | 50 | 17", "1 | 1A | 7/12 | 37 | 39"]
 }

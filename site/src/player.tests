@@ -1,9 +1,17 @@
 // What a player does and sees, for the page's tests.
-import test_tabs { BrowserTab, css, wait }
+import test_tabs { BrowserTab, css, open_blank_tab, wait }
 import ./dial { turns_text }
 import ./geometry { polar }
 import ./helpers { train_of }
 import ./level { Level }
+
+pub fn open_touch_screen(width: Int, height: Int) -> BrowserTab {
+  tab = open_blank_tab()
+  tab.add_touch_screen()
+  tab.resize(width, height)
+  tab.visit("/")
+  tab
+}
 
 pub fn crank(tab: BrowserTab, turns: Int, twelfths: Int = 0) {
   tab.set_frame_rate(10)
