@@ -27,6 +27,9 @@ claim never uses game.Game.force_open except [progress.Progress.play]
 // Nothing grabs the crank without asking which button was pressed.
 claim never uses crank.grab except [case.take_hold]
 
+// A run is made by the button or by letting go of the crank, and in no other way.
+claim never uses session.record except [crank.turn, crank.release]
+
 view Page() {
   <div class="page dark">
     <Metals/>

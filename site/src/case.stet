@@ -75,7 +75,7 @@ view Crank(on.wound: Notches) {
     <div
       class="handle"
       on.pointerdown={take_hold(event)}
-      on.pointermove={crank.wind(event.id, angle_of(event))}
+      on.pointermove={crank.wind(event.id, from_hub(event))}
       on.pointerup={if crank.release(event.id) is some(notches) { on.wound(notches) }}
       on.pointercancel={crank.slip(event.id)}
     >
@@ -87,13 +87,15 @@ view Crank(on.wound: Notches) {
 
 pub fn take_hold(event: PointerEvent) {
   // Only a mouse's main button winds the crank, so a stray right-drag can't spend a run.
-  claim before crank.grab(_, _) { event.button == 0 }
+  claim before crank.grab(_, _, _) { event.button == 0 }
+  claim before crank.grab(_, hand, _) { (hand == :finger) == (event.touch or event.pen) }
 
-  if event.button == 0 { crank.grab(event.id, angle_of(event)) }
+  if event.button != 0 { return }
+  crank.grab(event.id, if event.touch or event.pen { :finger } else { :mouse }, from_hub(event))
 }
 
-fn angle_of(event: PointerEvent) -> F64 {
-  Point { x: event.x - event.width / 2.0, y: event.y - event.height / 2.0 }.angle()
+fn from_hub(event: PointerEvent) -> Point {
+  Point { x: event.x - event.width / 2.0, y: event.y - event.height / 2.0 }
 }
 
 pub view Levers() {

@@ -1,15 +1,17 @@
 // The crank's motion, whether it's turned by the button or wound by hand.
-import ./dial { Notches, most_turns, notches_per_turn }
+import ./dial { Notches, notches_per_turn }
 import ./game { BoxId }
+import ./geometry { Point }
 import ./level { Setting }
 import ./puzzle { Run }
 import ./session
+import ./winding { Hand, Winding }
 
-// The pointer that's holding the crank, how far round it is, and the box and gear that it began in.
-// Any other pointer is ignored.
-data Grip { pointer: Int, angle: F64, box: BoxId, setting: Setting }
+// The pointer that's holding the crank, how far it has wound, and the box and gear that it began
+// in. Any other pointer is ignored.
+data Grip { pointer: Int, winding: Winding, box: BoxId, setting: Setting }
 
-type Motion = resting | turning(turns: F64, goal: Notches) | winding(turns: F64, grip: Grip)
+type Motion = resting | turning(turns: F64, goal: Notches) | held(Grip)
 
 var motion = Motion.resting
 
@@ -20,14 +22,15 @@ pub live shown_run: Run? = if @is_moving { none } else { session.last_run }
 
 // How far the crank has gone from zero.
 pub live turns = match @motion {
-  :turning(so_far, _) | :winding(so_far, _) => so_far
+  :turning(so_far, _) => so_far
+  :held(grip) => grip.winding.turns
   :resting => F64(@shown_notches) / F64(notches_per_turn)
 }
 
 // The amount of the run that's under way, or else of the one that the dials show.
 pub live shown_notches: Int = match @motion {
   :turning(_, goal) => goal
-  :winding(so_far, _) => (so_far * F64(notches_per_turn)).round().to_int_clamped()
+  :held(grip) => grip.winding.notches()
   :resting => @shown_run?.notches else 0
 }
 
@@ -57,28 +60,31 @@ fn play_out(notches: Notches) {
   }
 }
 
-pub fn grab(pointer: Int, angle: F64) {
+pub fn grab(pointer: Int, hand: Hand, place: Point) {
+  claim before Winding.new(holder, _) { holder == hand }
+
   if @is_moving { return }
-  @motion = :winding(0.0, Grip { pointer, angle, box: session.box_id, setting: session.levers })
+  winding = Winding(hand, place)
+  @motion = :held(Grip { pointer, winding, box: session.box_id, setting: session.levers })
 }
 
 fn grip_of(pointer: Int) -> Grip? {
-  if @motion is :winding(_, grip) and grip.pointer == pointer { grip } else { none }
+  if @motion is :held(grip) and grip.pointer == pointer { grip } else { none }
 }
 
-// The crank follows the shorter way round. It can be wound back toward zero, but not past it.
-pub fn wind(pointer: Int, angle: F64) {
-  grip = grip_of(pointer) else return
-  by = (angle - grip.angle + 0.5).floor_mod(1.0) - 0.5
-  @motion = :winding((@turns + by).clamp(0.0, F64(most_turns)), Grip { ..grip, angle })
+pub fn wind(pointer: Int, place: Point) {
+  var grip = grip_of(pointer) else return
+  grip.winding.follow(place)
+  @motion = :held(grip)
 }
 
-// Lets go of the crank, which makes a run unless it's still at zero.
+// Lets go of the crank, which makes a run if it has been wound far enough.
 pub fn release(pointer: Int) -> Notches? {
+  claim before session.record(_, run) { Winding.amount returned some(run.notches) }
+
   grip = try grip_of(pointer)
-  wound = @shown_notches
   @motion = :resting
-  notches = try Notches.of(wound)
+  notches = try grip.winding.amount()
   session.record(grip.box, Run { setting: grip.setting, notches })
   notches
 }
