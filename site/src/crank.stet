@@ -1,4 +1,5 @@
 // The crank's motion, whether it's turned by the button or wound by hand.
+import widgets/toasts
 import ./dial { Notches, notches_per_turn }
 import ./game { BoxId }
 import ./geometry { Point }
@@ -80,13 +81,22 @@ pub fn wind(pointer: Int, place: Point) {
 
 // Lets go of the crank, which makes a run if it has been wound far enough.
 pub fn release(pointer: Int) -> Notches? {
-  claim before session.record(_, run) { Winding.amount returned some(run.notches) }
-
   grip = try grip_of(pointer)
   @motion = :resting
-  notches = try grip.winding.amount()
+  notches = grip.winding.amount() else {
+    if grip.winding.notches() > 0 { point_to_button() }
+    return none
+  }
+
   session.record(grip.box, Run { setting: grip.setting, notches })
   notches
+}
+
+// Each message replaces the last, since a pile of them would cover the button.
+action point_to_button() {
+  restart if running
+
+  _ = await toasts.show_with_button("Use the button for small turns.", "OK", duration: 5s)
 }
 
 // Lets go of the crank without making a run.

@@ -43,6 +43,9 @@ test "a touch that's interrupted makes no run, and frees the crank" {
   tab.finger_down(css(".handle"), 58.0, 15.0)
   tab.finger_move(css(".handle"), 100.0, 58.0)
   expect tab.is_visible("1/4 turn")
+  tab.finger_move(css(".handle"), 58.0, 100.0)
+  tab.finger_move(css(".handle"), 15.0, 43.0)
+  expect tab.is_visible("3/4 turn")
   tab.cancel_touch()
   expect notes(tab).is_empty() and dials(tab) == ["0 of 60", "0 of 60"]
 }
@@ -67,6 +70,7 @@ test "a second finger on the crank doesn't wind it" {
   tab.finger_down(css(".handle"), 95.0, 58.0, finger: 2)
   tab.finger_move(css(".handle"), 58.0, 10.0)
   tab.finger_move(css(".handle"), 100.0, 58.0, finger: 2)
+  expect caption(tab) == "0 turns"
   tab.finger_up(finger: 2)
   tab.finger_up()
   expect notes(tab) == []
@@ -97,8 +101,9 @@ test "a run is as long as the first hand wound it, whatever else touches the cra
 
   expect notes(tab) == [] and caption(tab) == "1/4 turn"
   tab.finger_move(handle, middle, middle + 40.0)
+  tab.finger_move(handle, middle - 40.0, middle)
   tab.finger_up()
-  expect notes(tab) == ["1 | 1A | 1/2 | 40 | 33"]
+  expect notes(tab) == ["1 | 1A | 3/4 | 30 | 50"]
 }
 
 test "a run that's wound by hand is noted with the levers that it began with" {
@@ -137,7 +142,7 @@ test "however the crank is turned, and whatever moves a lever meanwhile, the run
   expect notes(tab) == ["1 | 2B | 1/4 | 41 yours too | 12 yours too"]
 }
 
-const small_turn_message = "For a small turn, use the “Turn the crank” button."
+const small_turn_message = "Use the button for small turns."
 
 // Draws a finger through these points, which are in pixels from the crank's hub, and lifts it.
 fn stroke(tab: BrowserTab, points: [Point]) {
@@ -170,7 +175,12 @@ test "a swipe that starts on the crank spends no run, and says to use the button
   expect case_reads(tab) == "2 turns, 40, 13" and tab.is_visible(small_turn_message)
   expect tab.attribute("2", "aria-pressed") == "true"
   expect tab.attribute(css(".crank .arm"), "transform") == arm
-  wait(6s)
+
+  // However many swipes there are, the message leaves the button clear, and soon goes.
+  stroke(tab, [Point { x }, Point { x, y: down }])
+  wait(1s)
+  expect not tab.bounding_box(css("[data-kind]")).overlaps(tab.bounding_box("Turn the crank"))
+  wait(5s)
   expect not tab.is_visible(small_turn_message)
 }
 

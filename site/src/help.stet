@@ -2,8 +2,10 @@
 import icons { Icon }
 import widgets/dialog
 import ./bicycle { Bicycle }
+import ./dial { turns_text }
 import ./picker { most_listed }
 import ./puzzle { top_speed }
+import ./winding { least_by_finger }
 
 pub view Help() {
   var is_open = false
@@ -26,7 +28,9 @@ view Rules() {
   <ol>
     <li>
       <b>"Measure. "</b>
-      "Set the levers and turn the crank, by the button or by dragging it round. The dials start each run at zero, and show only the nearest mark to where they stop. "
+      "Set the levers and turn the crank, by the button or by dragging it round. "
+      "A finger or pen makes a run only if it lets go at {turns_text(least_by_finger)} of a turn or more, so use the button for small turns. "
+      "The dials start each run at zero, and show only the nearest mark to where they stop. "
       "Each turns less than {top_speed} times as fast as the crank, in either direction."
     </li>
     <li>

@@ -2,6 +2,12 @@
 import ./dial { Notches, most_turns, notches_per_turn }
 import ./geometry { Point }
 
+// A finger that swipes to scroll goes up to half a turn round the hub, and mustn't spend a run.
+pub const least_by_finger = 7
+
+// This near the hub, in pixels, the slightest wobble of a finger would go right round it.
+const hub_radius = 6.0
+
 // A pen counts as a finger, since it scrolls a page in the same way.
 pub type Hand = mouse | finger
 
@@ -15,7 +21,8 @@ pub fn Winding.follow(edit self, to: Point) {
   claim @hand == old @hand
 
   by = (to.angle() - @place.angle() + 0.5).floor_mod(1.0) - 0.5
-  @turns = (@turns + by).clamp(0.0, F64(most_turns))
+  is_slipping = @hand == :finger and min(@place.length(), to.length()) < hub_radius
+  if not is_slipping { @turns = (@turns + by).clamp(0.0, F64(most_turns)) }
   @place = to
 }
 
@@ -28,5 +35,6 @@ pub fn Winding.amount(self) -> Notches? {
   claim (result is not none) == (least <= @notches() <= 1200)
   claim if result is some(notches) { notches == @notches() }
 
+  if @hand == :finger and @notches() < least_by_finger { return none }
   Notches.of(@notches())
 }
