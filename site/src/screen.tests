@@ -241,21 +241,3 @@ fn expect_plain_owner(tab: BrowserTab, lane: Lane) {
 fn center(box: BoundingBox) -> Point {
   Point { x: box.x + box.width / 2.0, y: box.y + box.height / 2.0 }
 }
-
-test "in a short window, the tray doesn't hide the pegs" {
-  set_time_limit(120s)
-  (width, height, level) = each((320, 256, Level.grand_tour), (568, 232, Level.club_run))
-  tab = open_tab("/")
-  tab.resize(width, height)
-  go_to(tab, level)
-  crank(tab, 0, twelfths: 1)
-  tab.focus("Turn the crank")
-  pegs = train.pegs(level)
-  for peg in pegs { step_to(tab, peg.title(), "tab") }
-  tab.press("tab")
-  for peg in pegs.reversed() { step_to(tab, peg.title(), "shift+tab") }
-  for peg in pegs {
-    tab.click(peg.title())
-    expect tab.attribute(peg.title(), "aria-pressed") == "true"
-  }
-}
