@@ -74,13 +74,14 @@ h2 { margin: 0; padding: 3px 16px; border: 1px solid #36526a; border-bottom: 0; 
 .spare[aria-pressed="true"] span { color: #b9a382; background: #1f140b }
 .spare.unsuited { opacity: 0.45; filter: grayscale(1) }
 
-/* An upright train is taller than a phone, so the tray stays in reach at the bottom. */
+.docked .tray { position: sticky; z-index: 2; bottom: 0 }
+/* The browser leaves this much room for the tray when it brings a focused peg into view. */
+.docked .peg { scroll-margin-bottom: calc(var(--tray-height) + 8px) }
+
 @media (max-width: 700px) {
   .board { max-width: 460px; margin: 0 auto }
-  .tray { position: sticky; z-index: 2; bottom: 0; padding: 8px }
+  .tray { padding: 8px }
   .wheels, .wheels.crowded { --pixels-per-tooth: 0.6; gap: 0 3px }
-  /* The browser leaves this much room for the tray when it brings a focused peg into view. */
-  .peg { scroll-margin-bottom: 18rem }
   .prompt { font-size: 0.8rem }
   .reminder { display: block }
 }

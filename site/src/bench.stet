@@ -1,4 +1,5 @@
 // The bench, where the player fits wheels from the tray into a train.
+import page
 import ./carry { HeldWheel, carrier }
 import ./chart { LaneTarget }
 import ./crank
@@ -10,16 +11,38 @@ import ./train { Peg, Teeth }
 import ./wheel { WheelPicture }
 import ./works { Works }
 
+// The pixels that the tray has to leave for pegs, to dock and then to stay docked. The gap keeps it
+// from leaving the screen just because a line of its text has wrapped.
+const room_to_dock = 150.0
+const room_to_stay = 100.0
+
 live built = session.current.built
 live plan = Layout { level: session.box.level, built: @built, is_upright: screen.is_narrow }
 live pose = Pose {}.cranked(session.box.level, @built, session.levers, crank.turns)
 
 pub view Bench() {
+  var tray_height = 0.0
+  var is_docked = false
   live hand = carrier(@plan)
+
+  // An upright train is taller than a phone, so the tray docks at the bottom if there's room.
+  task dock_tray {
+    run while screen.is_narrow
+    restart on screen.window_height
+
+    await page.watch_rect("#tray", found => {
+      tray = found else return
+      room = F64(screen.window_height) - tray.height
+      @tray_height = tray.height
+      @is_docked = room >= if @is_docked { room_to_stay } else { room_to_dock }
+    })
+  }
 
   // Once a finger has lifted a wheel, it mustn't scroll the page too.
   <section
     class="bench"
+    class.docked={screen.is_narrow and @is_docked}
+    style.--tray-height="{@tray_height}px"
     aria-label="The bench"
     on.touchmove={if @hand.held is not none { event.prevent_default() }}
   >

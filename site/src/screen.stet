@@ -1,12 +1,14 @@
-// Whether the window is too narrow for a train to be drawn from left to right.
+// The window's height, and whether it's too narrow for a train to be drawn from left to right.
 
 const narrow = "(max-width: 700px)"
 
 pub var is_narrow = Window.matches_media(narrow)
+pub var window_height = Window.size().1
 
 task follow_window {
   loop {
     await Window.wait_for(["resize"])
     @is_narrow = Window.matches_media(narrow)
+    @window_height = Window.size().1
   }
 }
