@@ -1,4 +1,4 @@
-import test_tabs { css, open_tab, wait }
+import test_tabs { BrowserTab, css, open_tab, wait }
 import ./deal { deal }
 import ./helpers { text_of }
 import ./level { Level }
@@ -144,4 +144,33 @@ test "a save with the largest possible number doesn't leave its level stuck" {
   if tab.is_visible("Give up") { give_up(tab) }
   tab.click("Another Club Run")
   expect title(tab) == "Club Run · No. 2"
+}
+
+fn scroll_down_and_press(tab: BrowserTab, button: Str) {
+  tab.scroll_by(css(".onward"), 0.0, 5000.0)
+  wait(1s)
+  tab.click(button)
+}
+
+// The page is at its top, with the advice, the box's name and the crank in view.
+fn expect_top_of(tab: BrowserTab, box_title: Str, height: Int) {
+  expect title(tab) == box_title and tab.bounding_box(css(".page")).y == 0.0
+  for part in tab.bounding_boxes(css(".advice, .nameplate, .handle")) {
+    expect 0.0 <= part.y and part.y + part.height <= F64(height)
+  }
+}
+
+test "the next box is shown from the top of the page" {
+  set_time_limit(120s)
+  (width, height) = each((390, 844), (320, 568), (1024, 768))
+  tab = open_tab("/")
+  tab.set_frame_rate(4)
+  tab.resize(width, height)
+  build(tab, "16:24 15:12 30:18 20:32")
+  tab.click("Try the lock")
+  scroll_down_and_press(tab, "On to the Hill Climb")
+  expect_top_of(tab, "Hill Climb · No. 1", height)
+  give_up(tab)
+  scroll_down_and_press(tab, "Another Hill Climb")
+  expect_top_of(tab, "Hill Climb · No. 2", height)
 }
