@@ -174,3 +174,26 @@ test "the next box is shown from the top of the page" {
   scroll_down_and_press(tab, "Another Hill Climb")
   expect_top_of(tab, "Hill Climb · No. 2", height)
 }
+
+test "every way on from an open case, at every level, leads to the top of a box" {
+  set_time_limit(180s)
+  (level, is_solved) = (each(Level.all), each(false, true))
+  tab = open_tab("/")
+  tab.set_frame_rate(4)
+  tab.resize(320, 568)
+  go_to(tab, level)
+  if is_solved {
+    build(tab, text_of(level, deal(level, 1).secret), level: level)
+    tab.click("Try the lock")
+  } else {
+    give_up(tab)
+  }
+
+  // The button that deals comes last, so the case is still open for each.
+  for button in tab.texts(css(".onward button")) {
+    go_to(tab, level)
+    if is_solved { scroll_down_and_press(tab, button) } else { tab.press_in(button, "enter") }
+    goal = Level.all.first_where(it => button.ends_with(it.title)) else panic("it names no level")
+    expect_top_of(tab, "{goal.title} · No. {if goal == level { 2 } else { 1 }}", 568)
+  }
+}
