@@ -27,16 +27,29 @@ pub view LevelTabs() {
   </tabs.Tabs>
 }
 
-// Where a player can go from an opened case.
+// Where a player can go from an opened case. Play starts at the crank, so each button leads to the
+// top of the page.
 pub view Onward() {
   live next = Level.all.get(Int(session.level) + 1)
 
+  fn go_on_to(harder: Level) {
+    session.go_to(harder)
+    show_top()
+  }
+
+  fn deal_another() {
+    session.deal_another()
+    show_top()
+  }
+
   <div class="onward">
     if @next is some(harder) {
-      <button class="primary" on.click={session.go_to(harder)}>"On to the {harder.title}"</button>
+      <button class="primary" on.click={go_on_to(harder)}>"On to the {harder.title}"</button>
     }
-    <button class.primary={@next is none} on.click={session.deal_another()}>
+    <button class.primary={@next is none} on.click={deal_another()}>
       "Another {session.level.title}"
     </button>
   </div>
 }
+
+fn show_top() { Window.scroll("html", 0, 0) }

@@ -197,3 +197,19 @@ test "every way on from an open case, at every level, leads to the top of a box"
     expect_top_of(tab, "{goal.title} · No. {if goal == level { 2 } else { 1 }}", 568)
   }
 }
+
+test "a double click on the way to the next box doesn't turn its crank" {
+  set_time_limit(120s)
+  tab = open_tab("/")
+  tab.set_frame_rate(4)
+  tab.resize(390, 600)
+  crank_button = tab.bounding_box("Turn the crank")
+  give_up(tab)
+  tab.hover("Another Club Run")
+  tab.scroll_by("Another Club Run", 0.0, tab.bounding_box("Another Club Run").y - crank_button.y)
+  wait(1s)
+  expect tab.bounding_box("Another Club Run").overlaps(crank_button)
+  tab.double_click("Another Club Run")
+  wait(2s)
+  expect title(tab) == "Club Run · No. 2" and notes(tab).is_empty()
+}
