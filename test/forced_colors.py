@@ -19,6 +19,8 @@ HELPERS = """
 var all = selector => [...document.querySelectorAll(selector)];
 var named = name => all('button, input').find(
   control => (control.ariaLabel ?? control.textContent).trim().startsWith(name));
+var choices = within => all(`${within} :is([type=radio], [aria-pressed], [aria-selected])`);
+var isOn = control => control.checked || (control.ariaPressed ?? control.ariaSelected) == 'true';
 var drawn = () => new Promise(done => requestAnimationFrame(() => requestAnimationFrame(done)));
 var boxOf = (element, margin) => {
   element.scrollIntoView({ block: 'center' });
@@ -129,12 +131,39 @@ def check_levers(tab, gears):
             yield f"at {gear}, the levers mark '{marked}'"
 
 
+def check_choices(tab, within):
+    """Whatever can be chosen has to look plainly different once it is."""
+    count = tab.ask(f"choices('{within}').length")
+    assert count > 1, f"there's nothing to choose in {within}"
+    for index in range(count):
+        control = f"choices('{within}')[{index}]"
+        if tab.ask(f"isOn({control})"):
+            continue
+        name = tab.ask(f"{control}.ariaLabel ?? {control}.textContent")
+
+        # A radio button is invisible, and its label stands for it.
+        face = f"({control}.labels?.[0]?.querySelector('span') ?? {control})"
+        before = tab.picture(face, margin=5)
+        tab.ask(f"{control}.click(); drawn()")
+        changed = sum(map(stands_out, before, tab.picture(face, margin=5)))
+        if changed < 100:
+            yield f"choosing '{name}' plainly changes only {changed} pixels"
+
+
 def faults(tab):
     yield from check_levers(tab, ["2A", "1B"])
+    tab.press("Front lever 1", "Rear lever A", "1/12", "Turn the crank", "Open it")
+    for part in [".case", ".board"]:
+        yield from check_choices(tab, part)
+    tab.press("Lane 1 driver")
+    for part in [".entries", ".tray"]:
+        yield from check_choices(tab, part)
     tab.press("Grand Tour")
     yield from check_levers(tab, ["1A", "2B", "3C"])
+    yield from check_choices(tab, ".board")
     tab.press("Give up", "Force it open")
     yield from check_levers(tab, ["1A", "2B", "3C"])
+    yield from check_choices(tab, ".opened")
 
 
 class Site(http.server.SimpleHTTPRequestHandler):
