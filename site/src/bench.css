@@ -85,3 +85,7 @@ h2 { margin: 0; padding: 3px 16px; border: 1px solid #36526a; border-bottom: 0; 
   .prompt { font-size: 0.8rem }
   .reminder { display: block }
 }
+
+@media (forced-colors: active) {
+  .peg[aria-pressed="true"], .peg.target { forced-color-adjust: none; color: #fff; box-shadow: 0 0 0 4px Highlight }
+}

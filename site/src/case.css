@@ -24,3 +24,7 @@ form { display: grid; gap: 8px; max-width: none }
   .amount button { padding-inline: 4px }
   figcaption b { font-size: 1.05rem }
 }
+
+@media (forced-colors: active) {
+  .quick button[aria-pressed="true"] { border-color: Highlight; color: HighlightText; background: Highlight }
+}

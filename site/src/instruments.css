@@ -49,3 +49,9 @@ output { display: block; color: #fff; font: 600 1.2rem/1.2 var(--font-heading) }
 .stick::before { top: -8px; background: radial-gradient(circle at 35% 30%, #f2907c, var(--red) 55%, #6d1a10) }
 .stick::after { bottom: -8px; background: radial-gradient(circle at 35% 30%, var(--brass-light), var(--brass-dark)) }
 .caption { margin-top: 6px }
+
+/* Forced colors take away backgrounds, so the stick and the engaged gate use the theme's own. */
+@media (forced-colors: active) {
+  .gates :checked + span { forced-color-adjust: none; color: HighlightText; background: Highlight; outline-color: CanvasText }
+  .stick, .stick::before, .stick::after { background: CanvasText }
+}
