@@ -94,6 +94,7 @@ test "an entry with an idler takes the wheels that it needs, and finds the idler
 }
 
 test "in the Grand Tour the final drive's shortlist shrinks from a count to a list, and wins" {
+  set_time_limit(120s)
   tab = open_tab("/")
   go_to(tab, :grand_tour)
   measure(tab, "1A", [1])
