@@ -182,7 +182,7 @@ def main():
     signal.signal(signal.SIGALRM, lambda *_: sys.exit("it took over five minutes"))
     signal.alarm(300)
     site = functools.partial(Site, directory=os.environ["SITE"])
-    server = http.server.ThreadingHTTPServer(("127.0.0.1", int(os.environ["PORT"])), site)
+    server = http.server.ThreadingHTTPServer(("127.0.0.1", 0), site)
     threading.Thread(target=server.serve_forever, daemon=True).start()
     found = []
     for scheme in ["light", "dark"]:
