@@ -14,7 +14,11 @@ pub type Hand = mouse | finger
 // The hand's place is in pixels from the crank's hub.
 pub type Winding { hand: Hand, place: Point, pub readonly turns: F64 = 0.0 }
 
-pub fn Winding.new(hand: Hand, place: Point) -> Winding { Winding { hand, place } }
+pub fn Winding.new(hand: Hand, place: Point) -> Winding {
+  claim result.hand == hand
+
+  Winding { hand, place }
+}
 
 // The crank follows the shorter way round. It can be wound back toward zero, but not past it.
 pub fn Winding.follow(edit self, to: Point) {
