@@ -1,5 +1,5 @@
 // What a player does and sees, for the page's tests.
-import test_tabs { BrowserTab, css, open_blank_tab, wait }
+import test_tabs { BrowserTab, css, open_blank_tab, open_tab, wait }
 import ./dial { turns_text }
 import ./geometry { polar }
 import ./helpers { train_of }
@@ -94,4 +94,17 @@ pub fn open_for(tab: BrowserTab, peg: Str) {
 pub fn bench(tab: BrowserTab) -> Text {
   lanes = ["1", "2", "A", "B"].map(lane => lane_wheels(tab, lane))
   lanes.map(wheels => if wheels.is_empty() { "-" } else { wheels }).join(" ")
+}
+
+pub fn move_on(tab: BrowserTab) {
+  give_up(tab)
+  tab.click("Another Club Run")
+}
+
+// Makes moves in a browser of its own, and saves them in this one before `tab` has heard of them.
+pub fn behind_its_back(tab: BrowserTab, moves: fn(BrowserTab)) {
+  other = open_tab("/", browser: "other")
+  other.store(:local, "gearbox", tab.stored(:local, "gearbox"))
+  moves(other)
+  tab.store(:local, "gearbox", other.stored(:local, "gearbox"), is_heard: false)
 }

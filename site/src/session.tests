@@ -1,29 +1,16 @@
 // Tabs share their games, so a box can change while a tab is in the middle of something.
 import test_tabs { BrowserTab, css, open_tab, wait }
 import ./player {
-  bench, build, crank, dials, entries, give_up, lane_ratios, notes, open_it, stars, sweep, tally,
-  title,
+  behind_its_back, build, crank, dials, entries, give_up, lane_ratios, move_on, notes, open_it,
+  stars, sweep, tally, title,
 }
 
 with test_tabs
-
-fn move_on(tab: BrowserTab) {
-  give_up(tab)
-  tab.click("Another Club Run")
-}
 
 fn expect_untouched_second_box(tab: BrowserTab) {
   expect title(tab) == "Club Run · No. 2" and tab.is_visible("Try the lock")
   expect notes(tab).is_empty() and lane_ratios(tab) == "? ? ? ?"
   expect dials(tab) == ["0 of 60", "0 of 60"]
-}
-
-// Makes moves in a browser of its own, and saves them in this one before `tab` has heard of them.
-fn behind_its_back(tab: BrowserTab, moves: fn(BrowserTab)) {
-  other = open_tab("/", browser: "other")
-  other.store(:local, "gearbox", tab.stored(:local, "gearbox"))
-  moves(other)
-  tab.store(:local, "gearbox", other.stored(:local, "gearbox"), is_heard: false)
 }
 
 test "a run isn't noted against a box that another tab deals while the crank turns" {
@@ -135,64 +122,6 @@ test "an entry takes no wheel from a lane that another tab has just finished" {
   behind_its_back(tab, other => build(other, "- 15:12"))
   tab.click("12:18")
   expect lane_ratios(tab) == "? −5/4 ? ?" and entries(tab).starts_with("16:24")
-}
-
-test "an Undo shows in other tabs, which have only their own changes to undo" {
-  (first, second) = (open_tab("/"), open_tab("/"))
-  build(first, "16:24")
-  expect second.is_disabled("Undo")
-  first.click("Undo")
-  expect bench(second) == "16 - - -" and second.is_disabled("Undo")
-
-  // Each goes back to the whole train that it changed.
-  build(second, "- 15:12")
-  first.click("Undo")
-  expect bench(second) == "- - - -" and first.is_disabled("Undo")
-  second.click("Undo")
-  expect bench(first) == "16 15 - -"
-}
-
-test "Undo keeps what another tab did before the change, and any run since, heard of or not" {
-  tab = open_tab("/")
-  behind_its_back(tab, other => build(other, "- 15:12"))
-  tab.click("16 teeth")
-  behind_its_back(tab, other => crank(other, 1))
-  tab.click("Undo")
-  expect bench(tab) == "- 15:12 - -" and tally(tab) == "1 run · par 4"
-}
-
-test "a move that another tab has already made is no change" {
-  tab = open_tab("/")
-  behind_its_back(tab, other => other.click("16 teeth"))
-  tab.click("16 teeth")
-  expect bench(tab) == "16 - - -" and tab.is_disabled("Undo")
-}
-
-test "a tab that hasn't heard that its case is open, or its box replaced, undoes nothing" {
-  is_replaced = each(false, true)
-  tab = open_tab("/")
-  build(tab, "16:24")
-  behind_its_back(tab, other => {
-    build(other, "- 15:12 30:18 20:32")
-    other.click("Try the lock")
-    if is_replaced {
-      other.click("Another Club Run")
-      build(other, "18:36")
-    }
-  })
-
-  text = tab.stored(:local, "gearbox")
-  tab.click("Undo")
-  expect tab.stored(:local, "gearbox") == text and stars(tab) == 3
-  expect not is_replaced or (bench(tab) == "18:36 - - -" and tab.is_disabled("Undo"))
-}
-
-test "a level that starts again, once its save is lost, doesn't get an old box's changes back" {
-  tab = open_tab("/")
-  build(tab, "16:24")
-  move_on(tab)
-  tab.store(:local, "gearbox", none)
-  expect title(tab) == "Club Run · No. 1" and tab.is_disabled("Undo")
 }
 
 test "a game can be played to the end when nothing can be saved" {

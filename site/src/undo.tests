@@ -1,5 +1,9 @@
+// Undo, as the player meets it. Its rules are tested in changes.tests.
 import test_tabs { BrowserTab, css, open_tab }
-import ./player { bench, build, crank, entries, go_to, measure, open_for, stars, tally, title }
+import ./player {
+  behind_its_back, bench, build, crank, entries, go_to, measure, move_on, open_for, stars, tally,
+  title,
+}
 
 with test_tabs
 
@@ -125,8 +129,7 @@ test "the next box has nothing to undo, whichever tab deals it and wherever this
   dealer = if is_own_deal { tab } else { open_tab("/") }
   build(tab, "16:24")
   if is_away { go_to(tab, :hill_climb) }
-  player.give_up(dealer)
-  dealer.click("Another Club Run")
+  move_on(dealer)
   go_to(tab, :club_run)
   expect title(tab) == "Club Run · No. 2" and bench(tab) == "- - - -" and tab.is_disabled("Undo")
 
@@ -147,4 +150,62 @@ test "Undo works by keyboard, and Tab goes on from it once it's disabled" {
   expect bench(tab) == "- - - -" and tab.is_disabled("Undo")
   tab.press("tab")
   expect tab.is_focused("Give up")
+}
+
+test "an Undo shows in other tabs, which have only their own changes to undo" {
+  (first, second) = (open_tab("/"), open_tab("/"))
+  build(first, "16:24")
+  expect second.is_disabled("Undo")
+  first.click("Undo")
+  expect bench(second) == "16 - - -" and second.is_disabled("Undo")
+
+  // Each goes back to the whole train that it changed.
+  build(second, "- 15:12")
+  first.click("Undo")
+  expect bench(second) == "- - - -" and first.is_disabled("Undo")
+  second.click("Undo")
+  expect bench(first) == "16 15 - -"
+}
+
+test "Undo keeps what another tab did before the change, and any run since, heard of or not" {
+  tab = open_tab("/")
+  behind_its_back(tab, other => build(other, "- 15:12"))
+  tab.click("16 teeth")
+  behind_its_back(tab, other => crank(other, 1))
+  tab.click("Undo")
+  expect bench(tab) == "- 15:12 - -" and tally(tab) == "1 run · par 4"
+}
+
+test "a move that another tab has already made is no change" {
+  tab = open_tab("/")
+  behind_its_back(tab, other => other.click("16 teeth"))
+  tab.click("16 teeth")
+  expect bench(tab) == "16 - - -" and tab.is_disabled("Undo")
+}
+
+test "a tab that hasn't heard that its case is open, or its box replaced, undoes nothing" {
+  is_replaced = each(false, true)
+  tab = open_tab("/")
+  build(tab, "16:24")
+  behind_its_back(tab, other => {
+    build(other, "- 15:12 30:18 20:32")
+    other.click("Try the lock")
+    if is_replaced {
+      other.click("Another Club Run")
+      build(other, "18:36")
+    }
+  })
+
+  text = tab.stored(:local, "gearbox")
+  tab.click("Undo")
+  expect tab.stored(:local, "gearbox") == text and stars(tab) == 3
+  expect not is_replaced or (bench(tab) == "18:36 - - -" and tab.is_disabled("Undo"))
+}
+
+test "a level that starts again, once its save is lost, doesn't get an old box's changes back" {
+  tab = open_tab("/")
+  build(tab, "16:24")
+  move_on(tab)
+  tab.store(:local, "gearbox", none)
+  expect title(tab) == "Club Run · No. 1" and tab.is_disabled("Undo")
 }
