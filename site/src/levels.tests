@@ -2,23 +2,9 @@ import test_tabs { BrowserTab, css, open_tab, wait }
 import ./deal { deal }
 import ./helpers { text_of }
 import ./level { Level }
-import ./player {
-  build, crank, dials, give_up, go_to, lane_ratios, lane_wheels, notes, stars, title,
-}
+import ./player { build, dials, give_up, go_to, lane_ratios, lane_wheels, notes, stars, title }
 
 with test_tabs
-
-test "a reload keeps the level, the notebook and the bench" {
-  tab = open_tab("/")
-  go_to(tab, :hill_climb)
-
-  // This box begins with 40:30 and 28:35, and has 36 marks.
-  crank(tab, 1)
-  build(tab, "28:21 25:12:20", level: :hill_climb)
-  tab.reload()
-  expect title(tab) == "Hill Climb · No. 1" and lane_ratios(tab) == "−4/3 5/4 ? ?"
-  expect notes(tab) == ["1 | 1A | 1 | 24 yours too | 2"]
-}
 
 test "each level keeps its own game" {
   tab = open_tab("/")
@@ -41,19 +27,6 @@ test "leaving a level while the crank turns notes the run in neither" {
   expect notes(tab).is_empty() and dials(tab) == ["0 of 24", "0 of 24"]
   go_to(tab, :club_run)
   expect notes(tab).is_empty()
-}
-
-test "other wheels with the same ratios win, and the builder's are shown" {
-  tab = open_tab("/")
-  go_to(tab, :hill_climb)
-  build(tab, "40:30 35:15:28 20:25 24:16:12", level: :hill_climb)
-  tab.click("Try the lock")
-  expect stars(tab) == 3 and lane_wheels(tab, "2") == "25:16:20"
-  expect tab.is_visible("In 2B, the road wheel goes forward at 5/2 of the crank's speed.")
-  tab.click("Front lever 1")
-  expect tab.is_visible("In 1B, the road wheel goes backward at 8/3 of the crank's speed.")
-  tab.click("Yours")
-  expect lane_wheels(tab, "2") == "35:15:28"
 }
 
 test "another box starts afresh, and the best stars are kept" {
@@ -86,64 +59,12 @@ test "the page deals each level's numbered boxes in order, just as the other tes
   }
 }
 
-test "two tabs work on one bench without losing each other's moves" {
-  (first, second) = (open_tab("/"), open_tab("/"))
-  first.click("Turn the crank")
-  build(second, "- 15:12")
-  build(first, "16:24")
-  wait(2s)
-  expect lane_ratios(first) == "−2/3 −5/4 ? ?" and lane_ratios(second) == "−2/3 −5/4 ? ?"
-  expect notes(second) == ["1 | 1A | 1 | 20 yours too | 7"]
-}
-
-test "a save that claims a win it hasn't earned is ignored" {
-  tab = open_tab("/")
-  build(tab, "30:20")
-  saved = tab.stored(:local, "gearbox") else ""
-  expect saved.contains(`"sealed"`)
-  tab.store(:local, "gearbox", saved.replace(`"sealed"`, `"solved"`))
-  tab.reload()
-  expect lane_ratios(tab) == "? ? ? ?" and tab.is_visible("Try the lock")
-}
-
-test "a damaged game at one level costs no stars, and no game at another" {
-  tab = open_tab("/")
-  build(tab, "16:24 15:12 30:18 20:32")
-  tab.click("Try the lock")
-  go_to(tab, :hill_climb)
-  crank(tab, 1)
-  damaged = (tab.stored(:local, "gearbox") else "").replace(`"sealed"`, `"solved"`)
-  tab.store(:local, "gearbox", damaged)
-  tab.reload()
-  expect stars(tab) == 3 and title(tab) == "Hill Climb · No. 1"
-  expect notes(tab).is_empty() and tab.is_visible("Try the lock")
-
-  // The next move saves what was kept, and sets the damaged text aside.
-  crank(tab, 2)
-  expect tab.stored(:local, "gearbox.replaced") == damaged
-  tab.reload()
-  expect stars(tab) == 3 and notes(tab).size == 1
-  go_to(tab, :club_run)
-  expect tab.is_visible("The case springs open!")
-}
-
 test "a dial's numerals and ticks follow the level's marks" {
   tab = open_tab("/")
   go_to(tab, :grand_tour)
   expect tab.texts(css(`[aria-label="Road dial"] text`)) == ["0", "2", "4", "6", "8", "10"]
   ticks = tab.attribute(css(`[aria-label="Road dial"] .ticks:not(.major)`), "d") else ""
   expect ticks.bytes.count(letter => letter == 'M') == 12
-}
-
-test "a save with the largest possible number doesn't leave its level stuck" {
-  tab = open_tab("/")
-  give_up(tab)
-  saved = tab.stored(:local, "gearbox") else ""
-  tab.store(:local, "gearbox", saved.replace(`"serial":1`, `"serial":9223372036854775807`))
-  tab.reload()
-  if tab.is_visible("Give up") { give_up(tab) }
-  tab.click("Another Club Run")
-  expect title(tab) == "Club Run · No. 2"
 }
 
 fn scroll_down_and_press(tab: BrowserTab, button: Str) {

@@ -1,6 +1,7 @@
 import test_tabs { BrowserTab, css, open_blank_tab, open_tab }
 import ./player {
-  build, crank, entries, go_to, lane_ratios, lane_wheels, measure, open_for, open_it, tally,
+  behind_its_back, build, crank, entries, go_to, lane_ratios, lane_wheels, measure, open_for,
+  open_it, tally,
 }
 
 with test_tabs
@@ -151,4 +152,21 @@ test "a double tap on a phone opens a shortlist without landing on an entry" {
   button = tab.bounding_box(open_it)
   tab.tap(open_it)
   expect not tab.bounding_box(css(".entries")).overlaps(button)
+}
+
+test "a shortlist that two tabs open is paid for once" {
+  tab = open_tab("/")
+  crank(tab, 0, twelfths: 1)
+  behind_its_back(tab, other => other.click(open_it))
+  tab.click(open_it)
+  expect tally(tab) == "1 run and 1 shortlist · par 4" and entries(tab).starts_with("12:18")
+}
+
+test "an entry takes no wheel from a lane that another tab has just finished" {
+  tab = open_tab("/")
+  crank(tab, 0, twelfths: 1)
+  tab.click(open_it)
+  behind_its_back(tab, other => build(other, "- 15:12"))
+  tab.click("12:18")
+  expect lane_ratios(tab) == "? −5/4 ? ?" and entries(tab).starts_with("16:24")
 }

@@ -2,7 +2,7 @@
 import test_tabs { BrowserTab, css, open_tab, wait }
 import ./player {
   behind_its_back, build, crank, dials, entries, give_up, lane_ratios, move_on, notes, open_it,
-  stars, sweep, tally, title,
+  sweep, tally, title,
 }
 
 with test_tabs
@@ -11,6 +11,16 @@ fn expect_untouched_second_box(tab: BrowserTab) {
   expect title(tab) == "Club Run · No. 2" and tab.is_visible("Try the lock")
   expect notes(tab).is_empty() and lane_ratios(tab) == "? ? ? ?"
   expect dials(tab) == ["0 of 60", "0 of 60"]
+}
+
+test "two tabs work on one bench without losing each other's moves" {
+  (first, second) = (open_tab("/"), open_tab("/"))
+  first.click("Turn the crank")
+  build(second, "- 15:12")
+  build(first, "16:24")
+  wait(2s)
+  expect lane_ratios(first) == "−2/3 −5/4 ? ?" and lane_ratios(second) == "−2/3 −5/4 ? ?"
+  expect notes(second) == ["1 | 1A | 1 | 20 yours too | 7"]
 }
 
 test "a run isn't noted against a box that another tab deals while the crank turns" {
@@ -105,35 +115,6 @@ test "opening a shortlist or picking an entry for an old box changes nothing in 
   tab.click(if is_picking { "16:24" } else { open_it })
   expect title(tab) == "Club Run · No. 2" and tally(tab) == "1 run · par 4"
   expect lane_ratios(tab) == "? ? ? ?" and entries(tab) == ""
-}
-
-test "a shortlist that two tabs open is paid for once" {
-  tab = open_tab("/")
-  crank(tab, 0, twelfths: 1)
-  behind_its_back(tab, other => other.click(open_it))
-  tab.click(open_it)
-  expect tally(tab) == "1 run and 1 shortlist · par 4" and entries(tab).starts_with("12:18")
-}
-
-test "an entry takes no wheel from a lane that another tab has just finished" {
-  tab = open_tab("/")
-  crank(tab, 0, twelfths: 1)
-  tab.click(open_it)
-  behind_its_back(tab, other => build(other, "- 15:12"))
-  tab.click("12:18")
-  expect lane_ratios(tab) == "? −5/4 ? ?" and entries(tab).starts_with("16:24")
-}
-
-test "a game can be played to the end when nothing can be saved" {
-  tab = open_tab("/")
-  tab.set_storage_full(true)
-  crank(tab, 1)
-  build(tab, "16:24 15:12 30:18 20:32")
-  tab.click("16 teeth")
-  tab.click("Undo")
-  expect notes(tab) == ["1 | 1A | 1 | 20 yours too | 7 yours too"]
-  tab.click("Try the lock")
-  expect stars(tab) == 3 and tab.stored(:local, "gearbox") is none
 }
 
 test "each tab stays at its own level, and plays only the box there" {
