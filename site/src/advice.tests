@@ -1,6 +1,8 @@
+import test_tabs { BrowserTab, css, open_tab }
 import ./dial { Notches, amount_text }
 import ./helpers { train_of }
 import ./level { Level }
+import ./player { build, crank, notes }
 import ./puzzle { Run }
 import ./train { Peg, Teeth }
 
@@ -294,4 +296,91 @@ test "the coach suggests the lock just when a search of every train finds no riv
         and rivals.any(rival => model_dials(rival, run) != model_dials(own, run))
     }
   }
+}
+
+fn advises(tab: BrowserTab, words: Str) -> Bool { tab.has_text(css(".advice"), words) }
+
+test "following the advice solves the first box within par" with test_tabs {
+  tab = open_tab("/")
+  expect advises(tab, "Turn the crank, read the dials")
+  crank(tab, 1)
+  expect advises(tab, "A smaller turn will show which")
+  crank(tab, 0, twelfths: 1)
+  expect advises(tab, "Fit lane 1 to match the middle dial")
+  build(tab, "16:24")
+  expect advises(tab, "Choose a peg in lane A")
+  expect tab.texts(css(".strip .remainder b")) == ["−1.688 to −1.662"]
+  build(tab, "- - 30:18")
+  expect advises(tab, "Move both levers")
+
+  tab.click("Front lever 2")
+  tab.click("Rear lever B")
+  expect advises(tab, "no readings at 2B")
+  crank(tab, 0, twelfths: 1)
+  expect advises(tab, "Try two turns")
+  crank(tab, 2)
+  build(tab, "- 15:12 - 20:32")
+  expect advises(tab, "try the lock")
+  tab.click("Try the lock")
+  expect tab.count(css(".awards .won")) == 3
+}
+
+test "the advice holds a player back from the lock until no other wheels fit" with test_tabs {
+  tab = open_tab("/")
+  crank(tab, 0, twelfths: 1)
+  crank(tab, 1)
+  build(tab, "16:24 36:32 30:18 15:20")
+  crank(tab, 0, twelfths: 1)
+  set_levers(tab, "1", "A")
+  expect advises(tab, "other wheels fit too. Try 2 turns at 2B")
+
+  set_levers(tab, "2", "B")
+  crank(tab, 2)
+  expect notes(tab)[0] == "4 | 2B | 2 | 30 yours 45 | 34 yours 41"
+  set_levers(tab, "1", "A")
+  expect advises(tab, "disagrees with a run at 2B")
+
+  for wheel in [16, 24, 36, 32, 15, 20] { tab.click("{wheel} teeth") }
+  build(tab, "24:36 15:12 - 20:32")
+  for (front, rear) in [("1", "A"), ("1", "B"), ("2", "A"), ("2", "B")] {
+    set_levers(tab, front, rear)
+    expect advises(tab, "try the lock")
+  }
+
+  tab.click("Try the lock")
+  expect tab.count(css(".awards .won")) == 3
+}
+
+fn set_levers(tab: BrowserTab, front: Str, rear: Str) {
+  tab.click("Front lever {front}")
+  tab.click("Rear lever {rear}")
+}
+
+test "the advice doesn't send a player to the lock with two lanes unmeasured" with test_tabs {
+  tab = open_tab("/")
+  crank(tab, 1)
+  crank(tab, 0, twelfths: 1)
+  build(tab, "16:24 12:15 30:18 20:32")
+  tab.click("Front lever 1")
+  tab.click("Rear lever A")
+  expect advises(tab, "Move both levers")
+}
+
+test "the advice doesn't send a player back to a lock that has just held" with test_tabs {
+  tab = open_tab("/")
+  crank(tab, 1)
+  crank(tab, 0, twelfths: 1)
+  build(tab, "16:24 12:15 30:18 20:32")
+  crank(tab, 1)
+  tab.click("Try the lock")
+  tab.click("Front lever 1")
+  expect advises(tab, "the lock holds. Look again at 2A")
+}
+
+test "the advice doesn't ask for a smaller turn after the smallest" with test_tabs {
+  tab = open_tab("/")
+  crank(tab, 12)
+  expect advises(tab, "A smaller turn will show which")
+  crank(tab, 0, twelfths: 1)
+  expect advises(tab, "A turn in between will show which")
 }

@@ -1,5 +1,5 @@
 import random
-import test_tabs { BrowserTab, open_tab, wait }
+import test_tabs { BrowserTab, open_tab, role, wait }
 import ./deal { deal }
 import ./dial { amount_text, turns_text }
 import ./level { Dial, Level, Setting }
@@ -7,6 +7,15 @@ import ./player { caption, case_reads, crank, notes, sweep }
 import ./puzzle { Run }
 
 with test_tabs
+
+test "an amount that the crank can't make is refused, with a reason" {
+  tab = open_tab("/")
+  tab.type("Whole turns", each("0", "", "101", "1.5", "-2"))
+  expect tab.is_disabled("Turn the crank")
+  expect tab.has_text(role(:alert), "from 1/12 of a turn to 100 turns")
+  tab.click("1/4")
+  expect not tab.is_disabled("Turn the crank") and tab.attribute("1/4", "aria-pressed") == "true"
+}
 
 test "the caption gives the run that the dials show, and not the next amount" {
   tab = open_tab("/")

@@ -1,8 +1,39 @@
 import test_tabs { BrowserTab, css, open_blank_tab, open_tab, wait }
 import ./geometry { Point, polar }
-import ./player { build, caption, case_reads, dials, notes, open_touch_screen, sweep }
+import ./player { build, caption, case_reads, dials, go_to, notes, open_touch_screen, sweep }
 
 with test_tabs
+
+test "a run is noted with the levers that it began with" {
+  tab = open_tab("/")
+  tab.click("Turn the crank")
+  wait(200ms)
+  tab.click("Front lever 2")
+  wait(2s)
+  expect notes(tab) == ["1 | 1A | 1 | 20 | 7"]
+  expect dials(tab) == ["0 of 60", "0 of 60"]
+}
+
+test "a second press while the crank turns doesn't change the run" {
+  tab = open_tab("/")
+  tab.click("Turn the crank")
+  wait(200ms)
+  tab.click("5")
+  tab.click("Turn the crank")
+  wait(3s)
+  expect notes(tab) == ["1 | 1A | 1 | 20 | 7"]
+}
+
+test "leaving a level while the crank turns notes the run in neither" {
+  tab = open_tab("/")
+  tab.click("Turn the crank")
+  wait(200ms)
+  go_to(tab, :classic)
+  wait(2s)
+  expect notes(tab).is_empty() and dials(tab) == ["0 of 24", "0 of 24"]
+  go_to(tab, :club_run)
+  expect notes(tab).is_empty()
+}
 
 test "winding the crank by hand makes a run when it's let go" {
   tab = open_tab("/")

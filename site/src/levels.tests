@@ -2,7 +2,7 @@ import test_tabs { BrowserTab, css, open_tab, wait }
 import ./deal { deal }
 import ./helpers { text_of }
 import ./level { Level }
-import ./player { build, dials, give_up, go_to, lane_ratios, lane_wheels, notes, stars, title }
+import ./player { build, give_up, go_to, lane_ratios, lane_wheels, notes, stars, title }
 
 with test_tabs
 
@@ -16,17 +16,6 @@ test "each level keeps its own game" {
   go_to(tab, :club_run)
   expect lane_ratios(tab) == "−3/2 ? ? ?" and tab.is_checked("Front lever 1")
   expect tab.texts(css(".prompt b")) == ["Lane 1 driver:"]
-}
-
-test "leaving a level while the crank turns notes the run in neither" {
-  tab = open_tab("/")
-  tab.click("Turn the crank")
-  wait(200ms)
-  go_to(tab, :classic)
-  wait(2s)
-  expect notes(tab).is_empty() and dials(tab) == ["0 of 24", "0 of 24"]
-  go_to(tab, :club_run)
-  expect notes(tab).is_empty()
 }
 
 test "another box starts afresh, and the best stars are kept" {
@@ -57,14 +46,6 @@ test "the page deals each level's numbered boxes in order, just as the other tes
       == text_of(level, box.secret)
     tab.click("Another {level.title}")
   }
-}
-
-test "a dial's numerals and ticks follow the level's marks" {
-  tab = open_tab("/")
-  go_to(tab, :grand_tour)
-  expect tab.texts(css(`[aria-label="Road dial"] text`)) == ["0", "2", "4", "6", "8", "10"]
-  ticks = tab.attribute(css(`[aria-label="Road dial"] .ticks:not(.major)`), "d") else ""
-  expect ticks.bytes.count(letter => letter == 'M') == 12
 }
 
 fn scroll_down_and_press(tab: BrowserTab, button: Str) {

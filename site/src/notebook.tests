@@ -31,16 +31,6 @@ test "a double press, or the same run again, is noted once" {
   expect notes(tab).size == 1
 }
 
-test "a run is noted with the levers that it began with" {
-  tab = open_tab("/")
-  tab.click("Turn the crank")
-  wait(200ms)
-  tab.click("Front lever 2")
-  wait(2s)
-  expect notes(tab) == ["1 | 1A | 1 | 20 | 7"]
-  expect dials(tab) == ["0 of 60", "0 of 60"]
-}
-
 test "the notebook gives each level's par" {
   tab = open_tab("/")
   for (level, par) in [(Level.hill_climb, 6), (:time_trial, 9), (:classic, 8), (:grand_tour, 12)] {
@@ -106,14 +96,4 @@ test "in all nine gears, the dials and the notebook agree with plain arithmetic"
   }
 
   expect notes(tab) == rows
-}
-
-test "a second press while the crank turns doesn't change the run" {
-  tab = open_tab("/")
-  tab.click("Turn the crank")
-  wait(200ms)
-  tab.click("5")
-  tab.click("Turn the crank")
-  wait(3s)
-  expect notes(tab) == ["1 | 1A | 1 | 20 | 7"]
 }
