@@ -1,4 +1,4 @@
-import test_tabs { css, open_tab, wait }
+import test_tabs { BrowserTab, css, open_tab, wait }
 import ./level { Level }
 import ./player { build, crank, dials, go_to, notes }
 
@@ -96,4 +96,33 @@ test "in all nine gears, the dials and the notebook agree with plain arithmetic"
   }
 
   expect notes(tab) == rows
+}
+
+test "on a small phone, every column of the notebook is inside its sheet" {
+  set_time_limit(120s)
+  (wheels, newer, older) = each(
+    ("16:24 - 30:18 -", "40 yours too | 13 yours too", "23 yours too | 1 yours too"),
+    ("24:16 - 30:20 -", "40 yours 0 | 13 yours 30", "23 yours 8 | 1 yours 49"),
+  )
+  tab = open_tab("/")
+  tab.resize(320, 568)
+  crank(tab, 99, twelfths: 11)
+  crank(tab, 2)
+  build(tab, wheels)
+  expect notes(tab) == ["2 | 1A | 2 | {newer}", "1 | 1A | 99 11/12 | {older}"]
+  for width in [320, 360, 421] {
+    tab.resize(width, 568)
+    for heading in ["Levers", "Turns", "Run"] {
+      expect_whole_notebook(tab)
+      tab.click(heading)
+    }
+  }
+}
+
+// The table keeps to the heading's width, and nothing spills out of its cell.
+fn expect_whole_notebook(tab: BrowserTab) {
+  heading = tab.bounding_box(css(`[aria-label="Notebook"] > header`))
+  table = tab.bounding_box(css("table"))
+  expect heading.x <= table.x and table.x + table.width <= heading.x + heading.width
+  expect not tab.overflows_horizontally(css("html, .paper, th, td"))
 }

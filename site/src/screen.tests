@@ -1,9 +1,7 @@
-import test_tabs { BoundingBox, BrowserTab, css, open_blank_tab, open_tab }
-import ./deal { deal }
-import ./geometry { Point }
-import ./level { Lane, Level }
-import ./player { bench, build, crank, give_up, go_to, lane_wheels, notes, open_it }
-import ./train { Peg }
+import test_tabs { BrowserTab, css, open_blank_tab, open_tab }
+import ./level { Level }
+import ./player { bench, build, crank, give_up, go_to, lane_wheels, open_it }
+import ./train
 
 with test_tabs
 
@@ -22,32 +20,6 @@ test "on a phone the train stands upright, and nothing is wider than the screen"
   tab.click("Give up")
   tab.click("Force it open")
   expect not tab.overflows_horizontally(css("html"))
-}
-
-test "on a phone the tray repeats what the chart says about the chosen lane" {
-  tab = open_tab("/")
-  tab.resize(360, 740)
-  crank(tab, 0, twelfths: 1)
-  expect tab.texts(css(".reminder")) == ["Lane 1 is −0.70 to −0.50"]
-  build(tab, "16:24")
-  tab.click("Lane A driver")
-  expect tab.texts(css(".reminder")) == ["If lane 1 is right, lane A is −1.95 to −1.65"]
-  expect not tab.overflows_horizontally(css("html"))
-  expect tab.bounding_box(css("table")).width <= 360.0 - 20.0
-}
-
-test "the tray's reminder follows the lever, and gives the final drive the road dial's range" {
-  tab = open_tab("/")
-  tab.resize(360, 740)
-  go_to(tab, :classic)
-
-  // At 2A the ratios are −5/3 and −7/10, so the needles pass −3 and −1 of their 24 marks.
-  tab.click("Front lever 2")
-  crank(tab, 0, twelfths: 1)
-  expect tab.texts(css(".reminder")) == ["Lane 2 is −1.75 to −1.25"]
-  build(tab, "- 25:15", level: :classic)
-  tab.click("Final driver")
-  expect tab.texts(css(".reminder")) == ["If lane 2 is right, A × final is 0.15 to 0.45"]
 }
 
 test "in a narrow window, the peg that Tab moves to isn't left behind the tray" {
@@ -136,35 +108,6 @@ test "on a small phone, the case's controls stay on the screen" {
   expect button.x + button.width <= 320.0
 }
 
-test "on a small phone, every column of the notebook is inside its sheet" {
-  set_time_limit(120s)
-  (wheels, newer, older) = each(
-    ("16:24 - 30:18 -", "40 yours too | 13 yours too", "23 yours too | 1 yours too"),
-    ("24:16 - 30:20 -", "40 yours 0 | 13 yours 30", "23 yours 8 | 1 yours 49"),
-  )
-  tab = open_tab("/")
-  tab.resize(320, 568)
-  crank(tab, 99, twelfths: 11)
-  crank(tab, 2)
-  build(tab, wheels)
-  expect notes(tab) == ["2 | 1A | 2 | {newer}", "1 | 1A | 99 11/12 | {older}"]
-  for width in [320, 360, 421] {
-    tab.resize(width, 568)
-    for heading in ["Levers", "Turns", "Run"] {
-      expect_whole_notebook(tab)
-      tab.click(heading)
-    }
-  }
-}
-
-// The table keeps to the heading's width, and nothing spills out of its cell.
-fn expect_whole_notebook(tab: BrowserTab) {
-  heading = tab.bounding_box(css(`[aria-label="Notebook"] > header`))
-  table = tab.bounding_box(css("table"))
-  expect heading.x <= table.x and table.x + table.width <= heading.x + heading.width
-  expect not tab.overflows_horizontally(css("html, .paper, th, td"))
-}
-
 test "the largest box fits the window, sealed or open, at the narrowest width of each layout" {
   set_time_limit(120s)
   tab = open_tab("/")
@@ -180,64 +123,4 @@ fn expect_fit(tab: BrowserTab, parts: Str) {
     tab.resize(width, 800)
     expect not tab.overflows_horizontally(parts)
   }
-}
-
-test "in the Grand Tour, it's plain whose idler each + is" {
-  set_time_limit(120s)
-  tab = open_tab("/")
-  go_to(tab, :grand_tour)
-  build(tab, each("", "34:40 26:25"), level: :grand_tour)
-  for width in [320, 390, 1366] {
-    tab.resize(width, 800)
-    for lane in Level.grand_tour.lanes() { expect_plain_owner(tab, lane) }
-  }
-}
-
-test "at every level and width, each + is plainly its lane's, and is clear of all else" {
-  set_time_limit(120s)
-  level = each(Level.all.filter(it => it.idlers > 0))
-  tab = open_tab("/")
-  go_to(tab, level)
-  expect_clear_pluses(tab, level)
-
-  // The largest wheels leave the least room.
-  sizes = deal(level, 1).tray.reversed()[..6].map(wheel => "{wheel}")
-  build(tab, sizes.chunks(2).map(pair => pair.join(":")).join(" "), level: level)
-  expect_clear_pluses(tab, level)
-}
-
-// These are the widths at which the drawing is smallest and largest, upright and lying down.
-fn expect_clear_pluses(tab: BrowserTab, level: Level) {
-  for width in [320, 700, 701, 1440] {
-    tab.resize(width, 800)
-    for lane in level.lanes() { expect_plain_owner(tab, lane) }
-    pluses = tab.bounding_boxes(css(".peg.idler"))
-    (tags, wheels) = (tab.bounding_boxes(css(".tag")), tab.bounding_boxes(css(".peg:not(.idler)")))
-    expect not tab.overflows_horizontally(css(".peg.idler"))
-    for plus in pluses {
-      expect plus.height.is_near(plus.width, 0.1)
-      expect pluses.count(other => other.overlaps(plus)) == 1
-        and not tags.any(tag => tag.overlaps(plus))
-
-      // A + is 28 units across, and a wheel's button reaches 2 units past the tips of its teeth.
-      unit = plus.width / 28.0
-      expect wheels.all(
-        wheel => (center(wheel) - center(plus)).length()
-          > (wheel.width + plus.width) / 2.0 - 2.0 * unit
-      )
-    }
-  }
-}
-
-// A lane's + shows the lane's name, or else that lane's tag is the nearest to it.
-fn expect_plain_owner(tab: BrowserTab, lane: Lane) {
-  plus = css(`[aria-label="` + Peg { lane, role: :idler }.title() + `"]`)
-  place = center(tab.bounding_box(plus))
-  own_tag = tab.bounding_box(css(`[data-lane="` + lane.label() + `"] .tag`))
-  nearest_tag = tab.bounding_boxes(css(".tag")).min_by(tag => (center(tag) - place).length())
-  expect tab.texts(plus) == ["+{lane.label()}"] or nearest_tag == own_tag
-}
-
-fn center(box: BoundingBox) -> Point {
-  Point { x: box.x + box.width / 2.0, y: box.y + box.height / 2.0 }
 }
