@@ -5,12 +5,16 @@ import ./geometry { polar }
 import ./helpers { train_of }
 import ./level { Level }
 
-pub fn open_touch_screen(width: Int, height: Int) -> BrowserTab {
+pub fn open_window(width: Int, height: Int, has_touch_screen: Bool = false) -> BrowserTab {
   tab = open_blank_tab()
-  tab.add_touch_screen()
+  if has_touch_screen { tab.add_touch_screen() }
   tab.resize(width, height)
   tab.visit("/")
   tab
+}
+
+pub fn open_touch_screen(width: Int, height: Int) -> BrowserTab {
+  open_window(width, height, has_touch_screen: true)
 }
 
 pub fn crank(tab: BrowserTab, turns: Int, twelfths: Int = 0) {
