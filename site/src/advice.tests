@@ -2,7 +2,7 @@ import test_tabs { BrowserTab, css, open_tab }
 import ./dial { Notches, amount_text }
 import ./helpers { train_of }
 import ./level { Level }
-import ./player { build, crank, notes }
+import ./player { awards, build, crank, notes, set_levers }
 import ./puzzle { Run }
 import ./train { Peg, Teeth }
 
@@ -313,8 +313,7 @@ test "following the advice solves the first box within par" with test_tabs {
   build(tab, "- - 30:18")
   expect advises(tab, "Move both levers")
 
-  tab.click("Front lever 2")
-  tab.click("Rear lever B")
+  set_levers(tab, "2B")
   expect advises(tab, "no readings at 2B")
   crank(tab, 0, twelfths: 1)
   expect advises(tab, "Try two turns")
@@ -322,7 +321,7 @@ test "following the advice solves the first box within par" with test_tabs {
   build(tab, "- 15:12 - 20:32")
   expect advises(tab, "try the lock")
   tab.click("Try the lock")
-  expect tab.count(css(".awards .won")) == 3
+  expect awards(tab).size == 3
 }
 
 test "the advice holds a player back from the lock until no other wheels fit" with test_tabs {
@@ -331,29 +330,24 @@ test "the advice holds a player back from the lock until no other wheels fit" wi
   crank(tab, 1)
   build(tab, "16:24 36:32 30:18 15:20")
   crank(tab, 0, twelfths: 1)
-  set_levers(tab, "1", "A")
+  set_levers(tab, "1A")
   expect advises(tab, "other wheels fit too. Try 2 turns at 2B")
 
-  set_levers(tab, "2", "B")
+  set_levers(tab, "2B")
   crank(tab, 2)
   expect notes(tab)[0] == "4 | 2B | 2 | 30 yours 45 | 34 yours 41"
-  set_levers(tab, "1", "A")
+  set_levers(tab, "1A")
   expect advises(tab, "disagrees with a run at 2B")
 
   for wheel in [16, 24, 36, 32, 15, 20] { tab.click("{wheel} teeth") }
   build(tab, "24:36 15:12 - 20:32")
-  for (front, rear) in [("1", "A"), ("1", "B"), ("2", "A"), ("2", "B")] {
-    set_levers(tab, front, rear)
+  for setting in ["1A", "1B", "2A", "2B"] {
+    set_levers(tab, setting)
     expect advises(tab, "try the lock")
   }
 
   tab.click("Try the lock")
-  expect tab.count(css(".awards .won")) == 3
-}
-
-fn set_levers(tab: BrowserTab, front: Str, rear: Str) {
-  tab.click("Front lever {front}")
-  tab.click("Rear lever {rear}")
+  expect awards(tab).size == 3
 }
 
 test "the advice doesn't send a player to the lock with two lanes unmeasured" with test_tabs {
@@ -361,8 +355,7 @@ test "the advice doesn't send a player to the lock with two lanes unmeasured" wi
   crank(tab, 1)
   crank(tab, 0, twelfths: 1)
   build(tab, "16:24 12:15 30:18 20:32")
-  tab.click("Front lever 1")
-  tab.click("Rear lever A")
+  set_levers(tab, "1A")
   expect advises(tab, "Move both levers")
 }
 

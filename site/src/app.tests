@@ -3,7 +3,7 @@ import json
 import test_tabs { css, open_tab }
 import ./deal { deal }
 import ./helpers { puzzle_of, train_of }
-import ./player { build, crank, give_up, lane_wheels }
+import ./player { bench, build, crank, give_up }
 
 with test_tabs
 
@@ -30,7 +30,7 @@ fn sealed_screen(secret: Str) -> List<Text> {
 
   // This makes sure that the page was playing with these wheels.
   give_up(tab)
-  expect ["1", "2", "A", "B"].map(lane => lane_wheels(tab, lane)).join(" ") == secret
+  expect bench(tab) == secret
   seen
 }
 

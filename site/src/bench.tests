@@ -1,5 +1,5 @@
 import test_tabs { css, open_tab }
-import ./player { build, crank, go_to, lane_ratios, lane_wheels }
+import ./player { build, crank, go_to, lane_ratios, lane_wheels, set_levers }
 
 with test_tabs
 
@@ -38,8 +38,7 @@ test "choosing a peg moves the lever to its lane" {
 test "after the levers move, wheels go to the empty lane and not over finished work" {
   tab = open_tab("/")
   build(tab, "16:24 - 30:18")
-  tab.click("Front lever 2")
-  tab.click("Rear lever B")
+  set_levers(tab, "2B")
   tab.click("15 teeth")
   tab.click("12 teeth")
   expect lane_ratios(tab) == "−2/3 −5/4 −5/3 ?"

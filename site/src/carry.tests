@@ -1,16 +1,10 @@
-import test_tabs { BrowserTab, css, open_blank_tab, open_tab, wait }
-import ./player { build, go_to, lane_ratios, lane_wheels }
+import test_tabs { BrowserTab, css, open_tab, wait }
+import ./player { build, go_to, lane_ratios, lane_wheels, open_touch_screen, open_window }
 
 with test_tabs
 
-fn wide_tab() -> BrowserTab {
-  tab = open_tab("/")
-  tab.resize(1366, 800)
-  tab
-}
-
 test "a wheel is dragged to a peg, exchanged with another, and dragged off the board" {
-  tab = wide_tab()
+  tab = open_window(1366, 800)
   tab.drag("30 teeth", "Lane B driver")
   tab.drag("20 teeth", "Lane B follower")
   expect lane_ratios(tab) == "? ? ? −3/2" and tab.count(css(".mounted")) == 2
@@ -21,7 +15,7 @@ test "a wheel is dragged to a peg, exchanged with another, and dragged off the b
 }
 
 test "a drag that's escaped from, or that ends nowhere, changes nothing" {
-  tab = wide_tab()
+  tab = open_window(1366, 800)
   build(tab, "30:20")
   tab.hover("Lane 1 driver")
   tab.pointer_down()
@@ -46,7 +40,7 @@ test "a drag that's escaped from, or that ends nowhere, changes nothing" {
 }
 
 test "only a small wheel can be dropped on an idler's peg" {
-  tab = wide_tab()
+  tab = open_window(1366, 800)
   go_to(tab, :hill_climb)
   build(tab, "36:40", level: :hill_climb)
   tab.drag("20 teeth", "Lane 1 idler")
@@ -56,10 +50,7 @@ test "only a small wheel can be dropped on an idler's peg" {
 }
 
 test "a finger lifts a wheel by resting on it" {
-  tab = open_blank_tab()
-  tab.add_touch_screen()
-  tab.resize(1366, 800)
-  tab.visit("/")
+  tab = open_touch_screen(1366, 800)
   tab.finger_down("24 teeth", 20.0, 20.0)
   wait(1s)
   tab.finger_move("Lane 2 follower", 30.0, 30.0)
@@ -68,10 +59,7 @@ test "a finger lifts a wheel by resting on it" {
 }
 
 test "on a phone, a wheel that's let go over the tray doesn't land on a peg behind it" {
-  tab = open_blank_tab()
-  tab.add_touch_screen()
-  tab.resize(390, 740)
-  tab.visit("/")
+  tab = open_touch_screen(390, 740)
   build(tab, "16:24 15:12 30:18 20:32")
   scroll_board_to(tab, 16.0)
   expect tab.bounding_box("36 teeth").overlaps(tab.bounding_box("Lane B driver"))

@@ -1,4 +1,4 @@
-import test_tabs { BrowserTab, css, open_blank_tab, open_tab, wait }
+import test_tabs { BrowserTab, css, open_tab, wait }
 import ./geometry { Point, polar }
 import ./player { build, caption, case_reads, dials, go_to, notes, open_touch_screen, sweep }
 
@@ -68,9 +68,7 @@ test "the crank can't be grabbed while it's turning" {
 }
 
 test "a touch that's interrupted makes no run, and frees the crank" {
-  tab = open_blank_tab()
-  tab.add_touch_screen()
-  tab.visit("/")
+  tab = open_touch_screen(1280, 800)
   tab.finger_down(css(".handle"), 58.0, 15.0)
   tab.finger_move(css(".handle"), 100.0, 58.0)
   expect tab.is_visible("1/4 turn")
@@ -94,9 +92,7 @@ test "the crank can't be wound back past zero, or on past a hundred turns" {
 }
 
 test "a second finger on the crank doesn't wind it" {
-  tab = open_blank_tab()
-  tab.add_touch_screen()
-  tab.visit("/")
+  tab = open_touch_screen(1280, 800)
   tab.finger_down(css(".handle"), 58.0, 15.0)
   tab.finger_down(css(".handle"), 95.0, 58.0, finger: 2)
   tab.finger_move(css(".handle"), 58.0, 10.0)
@@ -112,9 +108,7 @@ type Meddler = finger_that_leaves | finger_that_stays | mouse
 test "a run is as long as the first hand wound it, whatever else touches the crank" {
   set_time_limit(120s)
   meddler = each(Meddler.all)
-  tab = open_blank_tab()
-  tab.add_touch_screen()
-  tab.visit("/")
+  tab = open_touch_screen(1280, 800)
   handle = css(".handle")
   middle = tab.bounding_box(handle).width / 2.0
   tab.finger_down(handle, middle, 10.0)

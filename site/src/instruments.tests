@@ -1,6 +1,6 @@
 // The first box is 16:24 and 15:12 at the front, and 30:18 and 20:32 at the rear, on 60 marks.
 import test_tabs { css, open_tab, wait }
-import ./player { crank, dials, go_to }
+import ./player { crank, dials, go_to, set_levers }
 
 with test_tabs
 
@@ -19,8 +19,7 @@ test "the dials show where the shafts stopped" {
 test "the levers choose the lanes, and moving one zeroes the dials" {
   tab = open_tab("/")
   crank(tab, 1)
-  tab.click("Front lever 2")
-  tab.click("Rear lever B")
+  set_levers(tab, "2B")
   expect dials(tab) == ["0 of 60", "0 of 60"]
 
   // The ratios are −5/4 and 25/32, so 2 1/4 turns leave 11.25 and 45.47 marks.

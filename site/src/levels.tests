@@ -2,7 +2,7 @@ import test_tabs { BrowserTab, css, open_tab, wait }
 import ./deal { deal }
 import ./helpers { text_of }
 import ./level { Level }
-import ./player { build, give_up, go_to, lane_ratios, lane_wheels, notes, stars, title }
+import ./player { bench, build, give_up, go_to, lane_ratios, notes, stars, title }
 
 with test_tabs
 
@@ -25,8 +25,7 @@ test "another box starts afresh, and the best stars are kept" {
   expect stars(tab) == 3
   tab.click("Another Club Run")
   expect title(tab) == "Club Run · No. 2" and lane_ratios(tab) == "? ? ? ?"
-  tab.click("Give up")
-  tab.click("Force it open")
+  give_up(tab)
   tab.reload()
   expect stars(tab) == 3 and tab.is_visible("You force the case open.")
   tab.click("On to the Hill Climb")
@@ -42,8 +41,7 @@ test "the page deals each level's numbered boxes in order, just as the other tes
     expect title(tab) == "{level.title} · No. {serial}"
     expect tab.texts(css(".spare span")) == box.tray.map(wheel => "{wheel}")
     give_up(tab)
-    expect level.lanes().map(lane => lane_wheels(tab, lane.label())).join(" ")
-      == text_of(level, box.secret)
+    expect bench(tab, level: level) == text_of(level, box.secret)
     tab.click("Another {level.title}")
   }
 }

@@ -1,5 +1,5 @@
 import test_tabs { BrowserTab, css, open_tab }
-import ./player { build, go_to, lane_ratios, lane_wheels, stars }
+import ./player { build, go_to, lane_ratios, lane_wheels, set_levers, stars }
 
 with test_tabs
 
@@ -38,8 +38,7 @@ test "the lock counts the final drive, and moves both levers to a fault" {
   build(tab, "30:32 25:15 21:12:40 36:18", level: :classic)
   expect lock_says(tab) == "1 lane still to fit."
   build(tab, "- - - - 16:14:20", level: :classic)
-  tab.click("Front lever 2")
-  tab.click("Rear lever A")
+  set_levers(tab, "2A")
   tab.click("Try the lock")
   expect lock_says(tab) == "The lock holds. At 1B, your road dial turns too fast."
   expect tab.is_checked("Front lever 1") and tab.is_checked("Rear lever B")

@@ -1,17 +1,17 @@
 import test_tabs { BrowserTab, css, open_tab, wait }
 import ./level { Level }
-import ./player { build, crank, dials, go_to, notes }
+import ./player { build, crank, dials, go_to, notes, set_levers, tally }
 
 with test_tabs
 
 test "runs are listed with the newest first, and counted against par" {
   tab = open_tab("/")
-  expect notes(tab).is_empty() and tab.texts(css(".tally")) == ["0 runs · par 4"]
+  expect notes(tab).is_empty() and tally(tab) == "0 runs · par 4"
   crank(tab, 0, twelfths: 1)
   tab.click("Front lever 2")
   crank(tab, 2, twelfths: 3)
   expect notes(tab) == ["2 | 2A | 2 1/4 | 11 | 41", "1 | 1A | 1/12 | 57 | 6"]
-  expect tab.texts(css(".tally")) == ["2 runs · par 4"]
+  expect tally(tab) == "2 runs · par 4"
 }
 
 test "each reading is checked against the train on the bench, as far as that goes" {
@@ -35,7 +35,7 @@ test "the notebook gives each level's par" {
   tab = open_tab("/")
   for (level, par) in [(Level.hill_climb, 6), (:time_trial, 9), (:classic, 8), (:grand_tour, 12)] {
     go_to(tab, level)
-    expect tab.texts(css(".tally")) == ["0 runs · par {par}"]
+    expect tally(tab) == "0 runs · par {par}"
   }
 }
 
@@ -47,7 +47,7 @@ test "with reduced motion a run is noted at once, and a long notebook loses none
     tab.click("Turn the crank")
   }
 
-  expect tab.texts(css(".tally")) == ["26 runs · par 4"]
+  expect tally(tab) == "26 runs · par 4"
   expect notes(tab).size == 25 and notes(tab)[0] == "26 | 1A | 26 | 40 | 53"
   tab.click("Next page")
   expect notes(tab) == ["1 | 1A | 1 | 20 | 7"]
@@ -82,8 +82,7 @@ test "in all nine gears, the dials and the notebook agree with plain arithmetic"
   for front, number in ["1", "2", "3"] {
     for rear, letter in ["A", "B", "C"] {
       turns = rows.size + 1
-      tab.click("Front lever {number}")
-      tab.click("Rear lever {letter}")
+      set_levers(tab, "{number}{letter}")
       crank(tab, turns, twelfths: 7)
       (middle, road) = plain_marks(builders, front, rear, 12 * turns + 7)
       (own_middle, own_road) = plain_marks(own, front, rear, 12 * turns + 7)

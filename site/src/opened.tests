@@ -1,5 +1,5 @@
 import test_tabs { BrowserTab, css, open_tab, wait }
-import ./player { build, crank, give_up, go_to, lane_wheels, stars }
+import ./player { awards, bench, build, crank, give_up, go_to, stars }
 
 with test_tabs
 
@@ -16,9 +16,8 @@ test "the builder's own train opens the case, for three stars" {
   build(tab, builders)
   tab.click("Try the lock")
   expect tab.is_focused(css("#verdict")) and tab.is_visible("The case springs open!")
-  expect tab.texts(css(".awards .won"))
-    == ["Every ratio matches", "1 run, against a par of 4", "Right the first time"]
-  expect ["1", "2", "A", "B"].map(lane => lane_wheels(tab, lane)).join(" ") == builders
+  expect awards(tab) == ["Every ratio matches", "1 run, against a par of 4", "Right the first time"]
+  expect bench(tab) == builders
 }
 
 test "a fifth run loses the star for par" {
@@ -50,7 +49,7 @@ test "the largest box is solved through the page, against its own par" {
   build(tab, "34:40 26:25 22:15:33 30:14:38 17:16:35 12:21 31:18", level: :grand_tour)
   for turns in 1..=5 { crank(tab, turns) }
   tab.click("Try the lock")
-  expect tab.texts(css(".awards .won"))
+  expect awards(tab)
     == ["Every ratio matches", "5 runs, against a par of 12", "Right the first time"]
   expect tab.texts(css(".onward button")) == ["Another Grand Tour"]
 }

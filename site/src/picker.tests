@@ -1,7 +1,7 @@
-import test_tabs { BrowserTab, css, open_blank_tab, open_tab }
+import test_tabs { BrowserTab, css, open_tab }
 import ./player {
-  behind_its_back, build, crank, entries, go_to, lane_ratios, lane_wheels, measure, open_for,
-  open_it, tally,
+  awards, behind_its_back, bench, build, crank, entries, go_to, lane_ratios, lane_wheels, measure,
+  open_for, open_it, open_touch_screen, tally,
 }
 
 with test_tabs
@@ -9,8 +9,6 @@ with test_tabs
 fn says(tab: BrowserTab) -> Text { tab.texts(css(".shortlist p")).first() else "" }
 
 fn marked(tab: BrowserTab) -> List<Text> { tab.texts(css(`.entries [aria-pressed="true"] b`)) }
-
-fn awards(tab: BrowserTab) -> List<Text> { tab.texts(css(".awards .won")) }
 
 test "a shortlist shows nothing until it's opened, and then follows each run in every tab" {
   tab = open_tab("/")
@@ -89,8 +87,7 @@ test "an entry with an idler takes the wheels that it needs, and finds the idler
   open_for(tab, "Lane B idler")
   expect says(tab) == "1 pairing fits." and entries(tab) == "24:+:12"
   tab.click("24:+:12")
-  expect ["1", "2", "A", "B"].map(lane => lane_wheels(tab, lane)).join(" ")
-    == "40:30 25:15:20  24:16:12"
+  expect bench(tab) == "40:30 25:15:20 - 24:16:12"
   expect lane_ratios(tab) == "−4/3 5/4 ? 2" and marked(tab) == ["24:+:12"]
 }
 
@@ -143,10 +140,7 @@ test "a shortlist can be opened and picked from by keyboard" {
 }
 
 test "a double tap on a phone opens a shortlist without landing on an entry" {
-  tab = open_blank_tab()
-  tab.add_touch_screen()
-  tab.resize(320, 568)
-  tab.visit("/")
+  tab = open_touch_screen(320, 568)
   measure(tab, "1A", [1])
   tab.focus(open_it)
   button = tab.bounding_box(open_it)

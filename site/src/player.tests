@@ -1,5 +1,6 @@
 // What a player does and sees, for the page's tests.
 import test_tabs { BrowserTab, css, open_blank_tab, open_tab, wait }
+import ./deal { deal }
 import ./dial { turns_text }
 import ./geometry { polar }
 import ./helpers { train_of }
@@ -51,6 +52,12 @@ pub fn build(tab: BrowserTab, text: Str, level: Level = :club_run) {
   }
 }
 
+// Fits the first box's largest wheels in this many lanes. They make the largest pegs.
+pub fn fit_largest(tab: BrowserTab, level: Level, lanes: Int) {
+  sizes = deal(level, 1).tray.reversed()[..2 * lanes].map(wheel => "{wheel}")
+  build(tab, sizes.chunks(2).map(pair => pair.join(":")).join(" "), level: level)
+}
+
 // The numbers on the wheels that are drawn in a lane, from its driver to its follower.
 pub fn lane_wheels(tab: BrowserTab, lane: Str) -> Text {
   tab.texts(css(`[data-lane="` + lane + `"] .wheel text`)).join(":")
@@ -75,6 +82,9 @@ pub fn title(tab: BrowserTab) -> Text { tab.texts(css(".nameplate")).join("") }
 // The stars that have been won, at all the levels together.
 pub fn stars(tab: BrowserTab) -> Int { tab.count(css(".stars .won")) }
 
+// The awards that an opened case gives a star for.
+pub fn awards(tab: BrowserTab) -> List<Text> { tab.texts(css(".awards .won")) }
+
 pub const open_it = "Open it, for one run against par"
 
 // The entries on the shortlist that's showing.
@@ -82,10 +92,15 @@ pub fn entries(tab: BrowserTab) -> Text { tab.texts(css(".entries b")).join(" ")
 
 pub fn tally(tab: BrowserTab) -> Text { tab.texts(css(".tally")).join("") }
 
-// Makes runs at a setting such as "2B". The amounts are in twelfths of a turn.
-pub fn measure(tab: BrowserTab, setting: Str, amounts: [Int]) {
+// Moves the levers to a setting such as "2B".
+pub fn set_levers(tab: BrowserTab, setting: Str) {
   tab.click("Front lever {setting[..1]}")
   tab.click("Rear lever {setting[1..]}")
+}
+
+// Makes runs at a setting. The amounts are in twelfths of a turn.
+pub fn measure(tab: BrowserTab, setting: Str, amounts: [Int]) {
+  set_levers(tab, setting)
   for notches in amounts { crank(tab, notches / 12, twelfths: notches % 12) }
 }
 
@@ -94,9 +109,9 @@ pub fn open_for(tab: BrowserTab, peg: Str) {
   tab.click(open_it)
 }
 
-// The wheels on a bench of four lanes, written as train_of reads them.
-pub fn bench(tab: BrowserTab) -> Text {
-  lanes = ["1", "2", "A", "B"].map(lane => lane_wheels(tab, lane))
+// The wheels that are drawn on the bench or in an open case, written as train_of reads them.
+pub fn bench(tab: BrowserTab, level: Level = :club_run) -> Text {
+  lanes = level.lanes().map(lane => lane_wheels(tab, lane.label()))
   lanes.map(wheels => if wheels.is_empty() { "-" } else { wheels }).join(" ")
 }
 

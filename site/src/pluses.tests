@@ -1,9 +1,8 @@
 // An idler's empty peg is a "+", which lies between two lanes.
 import test_tabs { BoundingBox, BrowserTab, css, open_tab }
-import ./deal { deal }
 import ./geometry { Point }
 import ./level { Lane, Level }
-import ./player { build, go_to }
+import ./player { build, fit_largest, go_to }
 import ./train { Peg }
 
 with test_tabs
@@ -27,8 +26,7 @@ test "at every level and width, each + is plainly its lane's, and is clear of al
   expect_clear_pluses(tab, level)
 
   // The largest wheels leave the least room.
-  sizes = deal(level, 1).tray.reversed()[..6].map(wheel => "{wheel}")
-  build(tab, sizes.chunks(2).map(pair => pair.join(":")).join(" "), level: level)
+  fit_largest(tab, level, 3)
   expect_clear_pluses(tab, level)
 }
 

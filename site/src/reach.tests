@@ -3,7 +3,10 @@ import random
 import test_tabs { BrowserTab, css, open_tab }
 import ./deal { deal }
 import ./level { Level }
-import ./player { bench, build, crank, go_to, lane_wheels, open_it, open_touch_screen, open_window }
+import ./player {
+  bench, build, crank, fit_largest, give_up, go_to, lane_wheels, open_it, open_touch_screen,
+  open_window,
+}
 import ./train
 
 with test_tabs
@@ -43,8 +46,7 @@ fn expect_tray_in_reach(tab: BrowserTab, level: Level) {
   expect tab.attribute("Lane 1 driver", "aria-description") == "{tray[0]} teeth"
   tab.click("Undo")
   tab.hover("Try the lock")
-  tab.click("Give up")
-  tab.click("Force it open")
+  give_up(tab)
   expect tab.is_visible("You force the case open.")
 }
 
@@ -72,12 +74,6 @@ test "on a phone on its side, the whole bench is in reach" {
   expect_bench_in_reach(568, 232, each(Level.all))
 }
 
-// Fits the largest wheels, which make the largest pegs, in a train that the lock will refuse.
-fn fit_largest(tab: BrowserTab, level: Level) {
-  sizes = deal(level, 1).tray.reversed()[..2 * level.lanes().size].map(wheel => "{wheel}")
-  build(tab, sizes.chunks(2).map(pair => pair.join(":")).join(" "), level: level)
-}
-
 test "in drawn windows every peg is in reach, along with the tray if there's room for both" {
   set_time_limit(180s)
   level = each(Level.all)
@@ -85,7 +81,9 @@ test "in drawn windows every peg is in reach, along with the tray if there's roo
   tab = open_touch_screen(1280, 800)
   go_to(tab, level)
   crank(tab, 0, twelfths: 1)
-  fit_largest(tab, level)
+
+  // The lock refuses this train, and its complaint makes the tray taller.
+  fit_largest(tab, level, level.lanes().size)
   tab.click("Try the lock")
   for least_height in [216, 330, 440] {
     (width, height) = (320 + rng.below(400), least_height + rng.below(110))
@@ -174,7 +172,7 @@ test "a tray that's in view doesn't leave when the lock's complaint makes it tal
   set_time_limit(180s)
   tab = open_touch_screen(320, 216)
   crank(tab, 0, twelfths: 1)
-  fit_largest(tab, :club_run)
+  fit_largest(tab, :club_run, 4)
   tab.click("Lane 1 driver")
 
   // This finds the shortest window in which the tray comes along with the first peg.

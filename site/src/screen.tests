@@ -17,8 +17,7 @@ test "on a phone the train stands upright, and nothing is wider than the screen"
 
   build(tab, "- - - - - - 31:16:18", level: :grand_tour)
   expect lane_wheels(tab, "F") == "31:16:18"
-  tab.click("Give up")
-  tab.click("Force it open")
+  give_up(tab)
   expect not tab.overflows_horizontally(css("html"))
 }
 

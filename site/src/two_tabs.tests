@@ -1,8 +1,8 @@
 // Tabs share their games, so a box can change while a tab is in the middle of something.
 import test_tabs { BrowserTab, css, open_tab, wait }
 import ./player {
-  behind_its_back, build, crank, dials, entries, give_up, lane_ratios, move_on, notes, open_it,
-  sweep, tally, title,
+  behind_its_back, build, crank, dials, entries, give_up, go_to, lane_ratios, move_on, notes,
+  open_it, sweep, tally, title,
 }
 
 with test_tabs
@@ -120,7 +120,7 @@ test "opening a shortlist or picking an entry for an old box changes nothing in 
 test "each tab stays at its own level, and plays only the box there" {
   (first, second) = (open_tab("/"), open_tab("/"))
   first.click("Turn the crank")
-  player.go_to(second, :grand_tour)
+  go_to(second, :grand_tour)
   second.click("Front lever 3")
   crank(second, 1)
   expect title(first) == "Club Run · No. 1" and notes(first) == ["1 | 1A | 1 | 20 | 7"]
