@@ -1,23 +1,10 @@
 import test_tabs { BrowserTab, css, open_tab }
 import ./dial { Notches, amount_text }
-import ./helpers { train_of }
+import ./helpers { fit_builders_train, game_of, setting_of, train_of }
 import ./level { Level }
 import ./player { awards, build, crank, notes, set_levers }
 import ./puzzle { Run }
 import ./train { Peg, Teeth }
-
-fn levers(label: Str) -> Setting {
-  Level.club_run.settings().first_where(setting => setting.label() == label)
-    else panic("a Club Run has no such setting")
-}
-
-// A Club Run after these runs, each as its levers and its twelfths of a turn.
-fn game_with(serial: Int, runs: [(Str, Notches)], train: Str) -> Game {
-  var played = Game(:club_run, serial)
-  for (label, notches) in runs { played.record(Run { setting: levers(label), notches }) }
-  for peg, wheel in train_of(:club_run, train).wheels { played.fit(peg, wheel) }
-  played
-}
 
 fn suggests_lock(words: Str) -> Bool { words.lower_ascii().contains("try the lock") }
 
@@ -40,71 +27,69 @@ fn tells_apart(played: Game, run: Run, other: Str) -> Bool {
 test "while other wheels fit, the coach names a run that tells them apart, whichever is right" {
   (wrong, right) = ("16:24 36:32 30:18 15:20", "16:24 15:12 30:18 20:32")
   (fitted, other) = each((wrong, right), (right, wrong))
-  played = game_with(1, [("1A", 1), ("1A", 12), ("2B", 1)], fitted)
-  words = advice(played, levers("1A"))
+  played = game_of(:club_run, "1A:1,12 2B:1", fitted)
+  words = advice(played, setting_of("1A"))
   expect not suggests_lock(words) and words.contains("other wheels fit too")
   expect named_run(words) is some(run) and tells_apart(played, run, other)
 }
 
 test "the coach names the levers of the earliest run that disagrees" {
-  runs: List<(Str, Notches)> = [("1A", 1), ("1A", 12), ("2B", 1), ("2B", 24), ("1B", 12)]
-  played = game_with(1, runs[..each(4, 5)], "16:24 36:32 30:18 15:20")
-  words = advice(played, levers("1A"))
+  runs = each("1A:1,12 2B:1,24", "1A:1,12 2B:1,24 1B:12")
+  played = game_of(:club_run, runs, "16:24 36:32 30:18 15:20")
+  words = advice(played, setting_of("1A"))
   expect not suggests_lock(words) and words.contains("disagrees with a run at 2B")
 }
 
 test "with no rival the coach suggests the lock at every setting, though equal wheels would do" {
-  var played =
-    game_with(1, [("1A", 1), ("1A", 12), ("2B", 1), ("2B", 24)], "24:36 15:12 30:18 20:32")
-  expect suggests_lock(advice(played, levers(each("1A", "1B", "2A", "2B"))))
+  var played = game_of(:club_run, "1A:1,12 2B:1,24", "24:36 15:12 30:18 20:32")
+  expect suggests_lock(advice(played, setting_of(each("1A", "1B", "2A", "2B"))))
   played.try_lock()
   expect played.stars() == 3
 }
 
 test "the coach looks to another setting if no run at this one tells a rival apart" {
-  var played =
-    game_with(118, [("1A", 1), ("1A", 12), ("2B", 1), ("2B", 12)], "20:18 24:30 36:32 40:12")
+  var played = game_of(:club_run, "1A:1,12 2B:1,12", "20:18 24:30 36:32 40:12", serial: 118)
   rival = "36:32 24:30 20:18 40:12"
-  words = advice(played, levers("2B"))
+  words = advice(played, setting_of("2B"))
   expect not suggests_lock(words)
   expect named_run(words) is some(run)
-    and run.setting != levers("2B")
+    and run.setting != setting_of("2B")
     and tells_apart(played, run, rival)
 
-  longer = Run { setting: levers("1A"), notches: 24 }
+  longer = Run { setting: setting_of("1A"), notches: 24 }
   played.record(longer)
   expect played.box.reading(longer, :middle) == 47
   expect played.box.prediction(train_of(:club_run, rival), longer, :middle) == 45
-  expect suggests_lock(advice(played, levers("2B")))
+  expect suggests_lock(advice(played, setting_of("2B")))
 }
 
 test "the coach asks for two turns, which are enough in each of the first 300 boxes" {
-  expect advice(game_with(1, [("1A", 1)], ""), levers("1A")).contains("Try two turns")
+  expect advice(game_of(:club_run, "1A:1", ""), setting_of("1A")).contains("Try two turns")
   for serial in 1..=300 {
-    var played = game_with(serial, [("1A", 1), ("1A", 24), ("2B", 1), ("2B", 24)], "")
-    for peg, wheel in copy played.box.secret.wheels { played.fit(peg, wheel) }
-    expect suggests_lock(advice(played, levers("2B")))
+    var played = game_of(:club_run, "1A:1,24 2B:1,24", "", serial: serial)
+    fit_builders_train(edit played)
+    expect suggests_lock(advice(played, setting_of("2B")))
   }
 }
 
 test "with every lane measured, the coach names a lane that's still to fit" {
-  played = game_with(1, [("1A", 1), ("1A", 12), ("2B", 1), ("2B", 24)], "16:24 - 30:18")
-  words = advice(played, levers("1A"))
+  played = game_of(:club_run, "1A:1,12 2B:1,24", "16:24 - 30:18")
+  words = advice(played, setting_of("1A"))
   expect words.contains("lane 2 is still to fit") and not words.contains("measure")
   expect words.contains("Move the levers to 2B")
 }
 
 test "once every lane has a run, the coach asks for none at a setting that has none" {
-  played = game_with(1, [("1A", 1), ("1A", 24), ("2B", 1), ("2B", 24)], "16:24 15:12")
-  expect advice(played, levers("2A"))
+  played = game_of(:club_run, "1A:1,24 2B:1,24", "16:24 15:12")
+  expect advice(played, setting_of("2A"))
     == "Lane A is still to fit. Move the levers to 1A, where you have its readings."
 }
 
 test "the coach's later steps don't say that the train fits at a setting with no runs" {
-  setting = levers(each("1B", "2A"))
-  var played = game_with(1, [("1A", 1), ("1A", 12), ("2B", 1)], "16:24 36:32 30:18 15:20")
+  setting = setting_of(each("1B", "2A"))
+  var played = game_of(:club_run, "1A:1,12 2B:1", "16:24 36:32 30:18 15:20")
   expect advice(played, setting).contains("other wheels fit too. Try 2 turns at 2B")
-  played.record(Run { setting: levers("2B"), notches: 24 })
+  played.record(Run { setting: setting_of("2B"), notches: 24 })
   expect advice(played, setting).starts_with("Your train disagrees with a run at 2B.")
   played.try_lock()
   expect advice(played, setting).starts_with("The lock holds. Look again at 2A")
@@ -119,9 +104,9 @@ test "with just one lane unmeasured, the coach names it" {
       "Your train fits at 1B. Move the levers to 2B, to measure lane 2.",
     ),
   )
-  played = game_with(1, [("1A", 1), ("1A", 24), (second, 1), (second, 24)], train)
-  expect advice(played, levers(second)) == words
-  expect advice(played, levers("2B")).starts_with("There are no readings at 2B yet.")
+  played = game_of(:club_run, "1A:1,24 {second}:1,24", train)
+  expect advice(played, setting_of(second)) == words
+  expect advice(played, setting_of("2B")).starts_with("There are no readings at 2B yet.")
 }
 
 table Amount | notches: Notches {
@@ -142,7 +127,7 @@ fn Turn.run(self) -> Run {
 fn game_after(serial: Int, turns: [Turn], spoiled: u8) -> Game {
   var played = Game(:club_run, serial)
   for turn in turns { played.record(turn.run()) }
-  for peg, wheel in copy played.box.secret.wheels { played.fit(peg, wheel) }
+  fit_builders_train(edit played)
   if played.box.level.lanes().get(spoiled % 5) is some(lane) {
     follower = played.built.wheel(lane, :follower) else panic("the train is finished")
     played.fit(Peg { lane, role: :driver }, follower)

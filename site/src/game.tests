@@ -1,13 +1,11 @@
-import ./helpers { game_of, lane_of, puzzle_of, text_of, train_of }
+import ./helpers { fit_builders_train, fit_train, game_of, lane_of, puzzle_of, text_of, train_of }
 import ./level { Setting }
 
 fn sample() -> Game {
   Game { serial: 1, box: puzzle_of(:club_run, "12:18 40:32 30:24 15:36", [16]) }
 }
 
-fn Game.build(edit self, text: Str) {
-  for peg, wheel in train_of(@box.level, text).wheels { @fit(peg, wheel) }
-}
+fn Game.build(edit self, text: Str) { fit_train(edit self, train_of(@box.level, text)) }
 
 test "a run that's repeated is noted once" {
   var game = sample()
@@ -60,7 +58,7 @@ test "a forced case earns nothing, and can't be solved afterward" {
 
 test "any box that's dealt can be solved from its tray" (level: Level, serial: u32) {
   var game = Game(level, serial)
-  for peg, wheel in copy game.box.secret.wheels { game.fit(peg, wheel) }
+  fit_builders_train(edit game)
   game.try_lock()
   expect game.stars() == 3
 }
@@ -76,7 +74,7 @@ test "each level has a par of its own" {
   extra_runs = each(0, 1)
   var game = Game(level, 1)
   for notches in 1..=par + extra_runs { game.record(Run { setting: Setting {}, notches }) }
-  for peg, wheel in copy game.box.secret.wheels { game.fit(peg, wheel) }
+  fit_builders_train(edit game)
   game.try_lock()
   expect game.stars() == 3 - extra_runs
 }

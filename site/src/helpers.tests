@@ -1,7 +1,8 @@
+// Trains, boxes and games for the tests of the rules. The page's helpers are in player.tests.
 import random
 import ./dial { Notches }
 import ./game { Game }
-import ./level { Lane, Level }
+import ./level { Lane, Level, Setting }
 import ./puzzle { Puzzle, Run }
 import ./train { Peg, Role, Teeth, Train }
 
@@ -45,19 +46,30 @@ pub fn lane_of(label: Str) -> Lane {
   Level.grand_tour.lanes().first_where(lane => lane.label() == label) else panic("no such lane")
 }
 
-// A level's first box, after runs such as "1A:1,24 2B:1", which are in twelfths of a turn.
-pub fn game_of(level: Level, runs: Str, train: Str) -> Game {
-  var played = Game(level, 1)
+pub fn setting_of(label: Str) -> Setting {
+  Level.grand_tour.settings().first_where(it => it.label() == label) else panic("no such setting")
+}
+
+pub fn fit_train(edit played: Game, built: Train) {
+  for peg, wheel in built.wheels { played.fit(peg, wheel) }
+}
+
+pub fn fit_builders_train(edit played: Game) { fit_train(edit played, copy played.box.secret) }
+
+// A game after runs such as "1A:1,24 2B:1", which are in twelfths of a turn.
+pub fn game_of(level: Level, runs: Str, train: Str, serial: Int = 1) -> Game {
+  var played = Game(level, serial)
   for word in runs.words() {
     (label, amounts) = word.cut(':')
-    setting = level.settings().first_where(it => it.label() == label) else panic("no such setting")
+    setting = setting_of(label)
+    if not level.allows(setting) { panic("this level has no such setting") }
     for amount in (amounts else "").split(',') {
       notches = Notches.of(amount.to_int() else 0) else panic("the crank can't turn that far")
       played.record(Run { setting, notches })
     }
   }
 
-  for peg, wheel in train_of(level, train).wheels { played.fit(peg, wheel) }
+  fit_train(edit played, train_of(level, train))
   played
 }
 

@@ -2,14 +2,16 @@ import ./deal
 import ./helpers { text_of }
 import ./level { Setting }
 import ./puzzle { Run }
-import ./train { Peg }
+import ./train { Peg, Train }
+
+// A save's games can be changed only by moves, which name their box.
+fn play_train(edit saved: Progress, id: BoxId, built: Train) {
+  for peg, wheel in built.wheels { saved.play(id, :fit(peg, wheel)) }
+}
 
 // Fits the builder's own wheels, and tries the lock.
 fn solve(edit saved: Progress, id: BoxId) {
-  for peg, wheel in deal.deal(id.level, id.serial).secret.wheels {
-    saved.play(id, :fit(peg, wheel))
-  }
-
+  play_train(edit saved, id, deal.deal(id.level, id.serial).secret)
   saved.play(id, :try_lock)
 }
 
@@ -171,7 +173,7 @@ test "whatever any one number in a save has become, every level can still be pla
       played = copy saved.game(level)
       id = played.box_id()
       saved.play(id, :record(Run { setting: Setting {}, notches: 1200 }))
-      for peg, wheel in played.box.secret.wheels { saved.play(id, :fit(peg, wheel)) }
+      play_train(edit saved, id, played.box.secret)
 
       // Exchanging a lane's wheels makes a wrong train.
       follower = played.box.secret.wheel(:front(0), :follower) else panic("the train is finished")
