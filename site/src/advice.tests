@@ -1,8 +1,8 @@
-import test_tabs { BrowserTab, css, open_tab }
+import test_tabs { css, open_tab }
 import ./dial { Notches, amount_text }
 import ./helpers { fit_builders_train, game_of, setting_of, train_of }
 import ./level { Level }
-import ./player { awards, build, crank, notes, set_levers }
+import ./player { advises, awards, build, crank, go_to, notes, set_levers }
 import ./puzzle { Run }
 import ./train { Peg, Teeth }
 
@@ -283,8 +283,6 @@ test "the coach suggests the lock just when a search of every train finds no riv
   }
 }
 
-fn advises(tab: BrowserTab, words: Str) -> Bool { tab.has_text(css(".advice"), words) }
-
 test "following the advice solves the first box within par" with test_tabs {
   tab = open_tab("/")
   expect advises(tab, "Turn the crank, read the dials")
@@ -361,4 +359,19 @@ test "the advice doesn't ask for a smaller turn after the smallest" with test_ta
   expect advises(tab, "A smaller turn will show which")
   crank(tab, 0, twelfths: 1)
   expect advises(tab, "A turn in between will show which")
+}
+
+test "each later level has its own introduction, which a run doesn't change" with test_tabs {
+  (level, opening) = each(
+    (Level.hill_climb, "Some lanes now hide an idler"),
+    (Level.time_trial, "There's a third front lane"),
+    (Level.classic, "A final drive is always in gear"),
+    (Level.grand_tour, "This is the builder's masterpiece"),
+  )
+  tab = open_tab("/")
+  go_to(tab, level)
+  line = tab.texts(css(".advice"))
+  expect line[0].starts_with(opening)
+  crank(tab, 1)
+  expect notes(tab).size == 1 and tab.texts(css(".advice")) == line
 }

@@ -68,6 +68,19 @@ test "an idler reverses its lane, and has to be small" {
   expect lane_wheels(tab, "1") == "30:16:20" and lane_ratios(tab) == "3/2 ? ? ?"
 }
 
+test "while an idler's peg is chosen, the tray grays the free wheels that are too large for it" {
+  tab = open_tab("/")
+  go_to(tab, :hill_climb)
+  build(tab, "40:30", level: :hill_climb)
+  tab.click("Lane 1 idler")
+  expect tab.texts(css(".prompt")) == [
+    "Lane 1 idler: a wheel of up to 18 teeth reverses the lane. Pick a faded one to take it off.",
+  ]
+  expect tab.texts(css(".unsuited span")).join(" ") == "20 21 24 25 28 35 36"
+  tab.click("Lane 2 driver")
+  expect tab.count(css(".unsuited")) == 0
+}
+
 test "a wheel is drawn with as many teeth as it says, and turned as far as its shaft" {
   tab = open_tab("/")
   build(tab, "12")

@@ -1,9 +1,7 @@
-import test_tabs { BrowserTab, css, open_tab }
-import ./player { build, crank, go_to, notes }
+import test_tabs { css, open_tab }
+import ./player { build, crank, go_to, notes, ranges }
 
 with test_tabs
-
-fn ranges(tab: BrowserTab) -> List<Text> { tab.texts(css(".range")) }
 
 test "a large turn is ambiguous until a small one settles it" {
   tab = open_tab("/")

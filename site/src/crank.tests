@@ -209,6 +209,14 @@ test "a swipe that starts on the crank spends no run, and says to use the button
   expect not tab.is_visible(small_turn_message)
 }
 
+test "the message about small turns goes as soon as its OK is pressed" {
+  tab = open_touch_screen(390, 664)
+  wind_by_finger(tab, [0, 3, 6])
+  expect tab.is_visible(small_turn_message)
+  tab.tap("OK")
+  expect not tab.is_visible(small_turn_message) and notes(tab) == []
+}
+
 test "a finger makes a run from 7/12 of a turn, and a mouse from less" {
   set_time_limit(120s)
   tab = open_touch_screen(390, 664)

@@ -1,9 +1,16 @@
-import test_tabs { BrowserTab, css, open_tab }
-import ./player { build, go_to, lane_ratios, lane_wheels, set_levers, stars }
+import test_tabs { css, open_tab }
+import ./level { Level }
+import ./player { build, go_to, lane_ratios, lane_wheels, lock_says, set_levers, stars }
 
 with test_tabs
 
-fn lock_says(tab: BrowserTab) -> Text { tab.texts(css(".lock p")).join("") }
+test "the lock counts the lanes that each level has to fit" {
+  tab = open_tab("/")
+  for (level, lanes) in [(Level.hill_climb, 4), (:time_trial, 5), (:classic, 5), (:grand_tour, 7)] {
+    go_to(tab, level)
+    expect lock_says(tab) == "{lanes} lanes still to fit."
+  }
+}
 
 test "the lock waits for every lane, and says what's wrong with a train" {
   tab = open_tab("/")

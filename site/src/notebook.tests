@@ -1,6 +1,6 @@
 import test_tabs { BrowserTab, css, open_tab, wait }
 import ./level { Level }
-import ./player { build, crank, dials, go_to, notes, set_levers, tally }
+import ./player { build, crank, dials, go_to, measure, notes, set_levers, tally }
 
 with test_tabs
 
@@ -12,6 +12,22 @@ test "runs are listed with the newest first, and counted against par" {
   crank(tab, 2, twelfths: 3)
   expect notes(tab) == ["2 | 2A | 2 1/4 | 11 | 41", "1 | 1A | 1/12 | 57 | 6"]
   expect tally(tab) == "2 runs · par 4"
+}
+
+test "the Turns heading sorts the runs by their amounts, and then reverses them" {
+  tab = open_tab("/")
+  measure(tab, "1A", [144, 6])
+  measure(tab, "2B", [24, 1])
+  rising: List<Text> = [
+    "4 | 2B | 1/12 | 54 | 4",
+    "2 | 1A | 1/2 | 40 | 33",
+    "3 | 2B | 2 | 30 | 34",
+    "1 | 1A | 12 | 0 | 20",
+  ]
+  tab.click("Turns")
+  expect notes(tab) == rising
+  tab.click("Turns")
+  expect notes(tab) == rising.reversed()
 }
 
 test "each reading is checked against the train on the bench, as far as that goes" {

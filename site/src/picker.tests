@@ -1,7 +1,7 @@
 import test_tabs { BrowserTab, css, open_tab }
 import ./player {
   awards, behind_its_back, bench, build, crank, entries, go_to, lane_ratios, lane_wheels, measure,
-  open_for, open_it, open_touch_screen, tally,
+  open_for, open_it, open_touch_screen, ranges, tally,
 }
 
 with test_tabs
@@ -57,6 +57,28 @@ test "a shortlist follows each change of wheels, and says what's wrong or missin
   expect entries(tab) == "" and tally(tab) == "2 runs and 2 shortlists · par 4"
 }
 
+test "with no runs, a rear lane and the final drive each say what their shortlist needs" {
+  tab = open_tab("/")
+  go_to(tab, :classic)
+  tab.click("Lane A driver")
+  expect says(tab) == "It needs a run with lane A in gear, and wheels in that run's front lane."
+  tab.click("Final driver")
+  expect tab.texts(css(".shortlist h2")) == ["Shortlist for the final drive"]
+  expect says(tab) == "It needs a run, and wheels in that run's front lane."
+}
+
+test "a run that's on the chart doesn't bear on a later lane until its front lane is finished" {
+  tab = open_tab("/")
+  go_to(tab, :classic)
+  for setting in ["2A", "1A"] { measure(tab, setting, [1]) }
+  expect ranges(tab) == ["−1.25 to −0.75", "−0.75 to −0.25"]
+  for peg in ["Lane A driver", "Final driver"] {
+    tab.click(peg)
+    expect tab.is_disabled(open_it)
+    expect says(tab) == "It needs a front lane that it has run with. Fit lane 1 or lane 2 first."
+  }
+}
+
 test "shortlists count against par, and the next box starts with none open" {
   opens_both = each(false, true)
   tab = open_tab("/")
@@ -77,6 +99,21 @@ test "shortlists count against par, and the next box starts with none open" {
   tab.click("Another Club Run")
   crank(tab, 0, twelfths: 1)
   expect tally(tab) == "1 run · par 4" and entries(tab) == "" and not tab.is_disabled(open_it)
+}
+
+test "an entry gives its ratio and any idler, to the eye and to a screen reader" {
+  tab = open_tab("/")
+  go_to(tab, :hill_climb)
+  measure(tab, "2B", [1, 24])
+  open_for(tab, "Lane 2 driver")
+  expect entries(tab) == "15:+:12 20:+:16 25:+:20 30:+:24 35:+:28"
+  expect tab.texts(css(".entries small")) == ["5/4", "5/4", "5/4", "5/4", "5/4"]
+  for entry in tab.texts(css(".entries b")) {
+    expect tab.attribute(entry, "aria-description") == "with an idler, ratio 5/4"
+  }
+
+  expect tab.texts(css(".shortlist .muted"))
+    == ["Each is driver:follower, with its ratio. A + is an idler. Pick one to fit it."]
 }
 
 test "an entry with an idler takes the wheels that it needs, and finds the idlers others" {

@@ -85,6 +85,13 @@ pub fn stars(tab: BrowserTab) -> Int { tab.count(css(".stars .won")) }
 // The awards that an opened case gives a star for.
 pub fn awards(tab: BrowserTab) -> List<Text> { tab.texts(css(".awards .won")) }
 
+// What the chart gives for the middle dial and the road dial.
+pub fn ranges(tab: BrowserTab) -> List<Text> { tab.texts(css(".range")) }
+
+pub fn lock_says(tab: BrowserTab) -> Text { tab.texts(css(".lock p")).join("") }
+
+pub fn advises(tab: BrowserTab, words: Str) -> Bool { tab.has_text(css(".advice"), words) }
+
 pub const open_it = "Open it, for one run against par"
 
 // The entries on the shortlist that's showing.
