@@ -2,10 +2,11 @@
 // others.
 import ./deduction { Band, clues, possible, settling_turn }
 import ./dial { amount_text }
+import ./evidence { Evidence }
 import ./game { Game }
 import ./level { Dial, Lane, Setting }
 import ./puzzle { Run }
-import ./rival { Evidence, agrees_with, fits_notebook, is_rival, read_differently }
+import ./rival { agrees_with, find_rival, fits_notebook, is_rival, read_differently, telling_run }
 import ./train { Train }
 
 pub fn advice(played: Game, setting: Setting) -> Text {
@@ -159,7 +160,7 @@ fn last_step(played: Game) -> Step {
   seen = Evidence.of(played)
   proof rival.the_evidence_is_enough(played)
   if seen.first_disagreement() is some(run) { return :recheck(run) }
-  if seen.find_rival() is some(other) { :tell_apart(seen.telling_run(other)) } else { :try_lock }
+  if find_rival(seen) is some(other) { :tell_apart(telling_run(seen, other)) } else { :try_lock }
 }
 
 fn Step.words(self, played: Game, setting: Setting) -> Text {

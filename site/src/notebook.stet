@@ -3,10 +3,11 @@ import fields
 import icons { Icon }
 import extra/data_table
 import ./dial
-import ./game { Game }
+import ./evidence { Evidence }
+import ./puzzle { Puzzle }
 import ./session
 
-pub data Entry {
+pub data Row {
   number: Int,
   levers: Text,
   notches: Int,
@@ -16,19 +17,19 @@ pub data Entry {
   own_road: Int?,
 }
 
-pub Entry is fields.Fields
+pub Row is fields.Fields
 
-fn entries(played: Game) -> List<Entry> {
-  List.filled_by(played.runs.size, index => {
-    run = played.runs[index]
-    Entry {
+fn rows_of(seen: Evidence, box: Puzzle) -> List<Row> {
+  List.filled_by(seen.notes.size, index => {
+    note = seen.notes[index]
+    Row {
       number: index + 1,
-      levers: run.setting.label(),
-      notches: run.notches,
-      middle: played.box.reading(run, :middle),
-      road: played.box.reading(run, :road),
-      own_middle: played.box.prediction(played.built, run, :middle),
-      own_road: played.box.prediction(played.built, run, :road),
+      levers: note.run.setting.label(),
+      notches: note.run.notches,
+      middle: note.middle,
+      road: note.road,
+      own_middle: box.prediction(seen.built, note.run, :middle),
+      own_road: box.prediction(seen.built, note.run, :road),
     }
   })
 }
@@ -41,8 +42,8 @@ pub view Notebook() {
     data_table.column("middle", "Middle", sortable: false),
     data_table.column("road", "Road", sortable: false),
   ]
-  live rows = entries(session.current)
-  live table = data_table.table(@rows, entry => "{entry.number}", @columns, default_sort: "-number")
+  live rows = rows_of(session.seen, session.box)
+  live table = data_table.table(@rows, row => "{row.number}", @columns, default_sort: "-number")
 
   <section class="paper light" aria-label="Notebook">
     <header>
@@ -53,12 +54,12 @@ pub view Notebook() {
       <p class="muted">"Each turn of the crank is noted here, and checked against your train."</p>
     } else {
       <data_table.Table table={@table} label="Runs" cards={false}>
-        view cell(entry, field) {
+        view cell(row, field) {
           match field {
-            "notches" => "{dial.turns_text(entry.notches)}"
-            "middle" => <Reading mark={entry.middle} own={entry.own_middle}/>
-            "road" => <Reading mark={entry.road} own={entry.own_road}/>
-            else => "{@table.cell_text(entry, field)}"
+            "notches" => "{dial.turns_text(row.notches)}"
+            "middle" => <Reading mark={row.middle} own={row.own_middle}/>
+            "road" => <Reading mark={row.road} own={row.own_road}/>
+            else => "{@table.cell_text(row, field)}"
           }
         }
       </data_table.Table>

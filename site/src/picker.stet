@@ -3,7 +3,6 @@ import icons { Icon }
 import ./game { Game }
 import ./level { Lane }
 import ./pairing { Pairing }
-import ./rival { Evidence }
 import ./session
 import ./shortlist { shortlist }
 
@@ -40,7 +39,7 @@ pub view Shortlist() {
 }
 
 view Entries(lane: Lane) {
-  live entries = shortlist(Evidence.of(session.current), lane)
+  live entries = shortlist(session.seen, lane)
   live fitted = Pairing.of(session.current.built, lane)
 
   <p role="status">{summary(@entries.size)}</p>

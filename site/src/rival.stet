@@ -1,6 +1,7 @@
 // The search for a rival: a finished train from the tray that agrees with every run, and differs
 // from the player's in some ratio or direction. It doesn't try idlers, which a Club Run hasn't got.
 import ./dial { most_turns, notches_per_turn }
+import ./evidence { Evidence }
 import ./game { Game }
 import ./level { Dial, Lane, Level, Setting }
 import ./puzzle { Run }
@@ -41,54 +42,11 @@ pub spec fn read_differently(played: Game, other: Train, run: Run) -> Bool {
   }
 }
 
-pub data Note { run: Run, middle: Int, road: Int }
-
-// All that the search is told. The builder's train isn't part of it.
-pub data Evidence { level: Level, tray: List<Teeth>, notes: List<Note>, built: Train }
-
-pub fn Evidence.of(played: Game) -> Evidence {
-  claim result.level == played.box.level
-    and result.tray == played.box.tray
-    and identical(result.built, played.built)
-  claim result.notes.size == played.runs.size
-  claim every at in 0..played.runs.size {
-    run = played.runs[at]
-    result.notes[at] == Note {
-      run,
-      middle: played.box.reading(run, :middle),
-      road: played.box.reading(run, :road),
-    }
-  }
-
-  notes = played.runs.map(run => Note {
-    run,
-    middle: played.box.reading(run, :middle),
-    road: played.box.reading(run, :road),
-  })
-
-  Evidence { level: played.box.level, tray: played.box.tray, notes, built: played.built }
-}
-
-// The earliest run on which the player's train would have read differently.
-pub fn Evidence.first_disagreement(self) -> Run? {
-  @notes.first_where(note => @rules_out(note, @built))?.run
-}
-
-// An unfinished train is only judged at the dials that its drive reaches.
-fn Evidence.rules_out(self, note: Note, built: Train) -> Bool {
-  (@mark(built, note.run, :middle) is some(middle) and middle != note.middle)
-    or (@mark(built, note.run, :road) is some(road) and road != note.road)
-}
-
-fn Evidence.mark(self, built: Train, run: Run, which: Dial) -> Int? {
-  dial.mark_after(try built.ratio(@level, run.setting, which), run.notches, @level.marks)
-}
-
-pub spec fn Evidence.admits_rival(self, other: Train) -> Bool {
-  other.is_from(@tray, @level)
-    and other.is_complete(@level)
-    and @notes.all(note => not @rules_out(note, other))
-    and @differs(other)
+pub spec fn admits_rival(seen: Evidence, other: Train) -> Bool {
+  other.is_from(seen.tray, seen.level)
+    and other.is_complete(seen.level)
+    and seen.notes.all(note => not seen.rules_out(note, other))
+    and differs(seen, other)
 }
 
 spec fn is_part_of(part: Train, whole: Train) -> Bool {
@@ -97,30 +55,30 @@ spec fn is_part_of(part: Train, whole: Train) -> Bool {
 
 // Finishes a train as a rival, if there's any way to. It fits a lane at a time, and drops a pair of
 // wheels as soon as a run rules it out.
-pub fn Evidence.find_rival(self, begun: Train = Train()) -> Train? {
-  proved require @level.idlers == 0 and begun.is_from(@tray, @level)
+pub fn find_rival(seen: Evidence, begun: Train = Train()) -> Train? {
+  proved require seen.level.idlers == 0 and begun.is_from(seen.tray, seen.level)
   proved require every peg, _ in begun.wheels { begun.has_pair(peg.lane) }
-  proved require @notes.all(note => not @rules_out(note, begun))
+  proved require seen.notes.all(note => not seen.rules_out(note, begun))
   claim match result {
-    some(rival) => @admits_rival(rival)
-    none => every other: Train { not (@admits_rival(other) and is_part_of(begun, other)) }
+    some(rival) => admits_rival(seen, rival)
+    none => every other: Train { not (admits_rival(seen, other) and is_part_of(begun, other)) }
   }
 
-  proof parts_of_a_rival(self, begun)
-  lane = @next_lane(begun) else return if @differs(begun) { begun } else { none }
-  spares = @spares(begun)
-  notes = @notes.filter(note => note.run.setting.engages(lane))
-  proof the_rest_are_spare(self, begun, lane)
+  proof parts_of_a_rival(seen, begun)
+  lane = next_lane(seen, begun) else return if differs(seen, begun) { begun } else { none }
+  spares = spares(seen, begun)
+  notes = seen.notes.filter(note => note.run.setting.engages(lane))
+  proof the_rest_are_spare(seen, begun, lane)
   for drivers_done, driver in spares {
     invariant every other: Train {
-      if @admits_rival(other) and is_part_of(begun, other) {
+      if admits_rival(seen, other) and is_part_of(begun, other) {
         every tried in spares[..drivers_done] { other.wheel(lane, :driver) != tried }
       }
     }
 
     for followers_done, follower in spares {
       invariant every other: Train {
-        if @admits_rival(other)
+        if admits_rival(seen, other)
             and is_part_of(begun, other)
             and other.wheel(lane, :driver) == driver {
           every tried in spares[..followers_done] { other.wheel(lane, :follower) != tried }
@@ -129,26 +87,26 @@ pub fn Evidence.find_rival(self, begun: Train = Train()) -> Train? {
 
       if driver == follower { continue }
       next = with_pair(begun, lane, driver, follower)
-      prove next.is_from(@tray, @level)
-      proof parts_of_a_rival(self, next)
-      prove if notes.any(note => @rules_out(note, next)) {
-        not @notes.all(note => not @rules_out(note, next))
+      prove next.is_from(seen.tray, seen.level)
+      proof parts_of_a_rival(seen, next)
+      prove if notes.any(note => seen.rules_out(note, next)) {
+        not seen.notes.all(note => not seen.rules_out(note, next))
       }
 
-      if notes.any(note => @rules_out(note, next)) { continue }
-      if @find_rival(begun: next) is some(rival) { return rival }
+      if notes.any(note => seen.rules_out(note, next)) { continue }
+      if find_rival(seen, begun: next) is some(rival) { return rival }
     }
   }
 
   none
 }
 
-fn Evidence.spares(self, begun: Train) -> List<Teeth> {
+fn spares(seen: Evidence, begun: Train) -> List<Teeth> {
   claim every wheel: Teeth {
-    result.has(wheel) == (@tray.has(wheel) and every _, used in begun.wheels { used != wheel })
+    result.has(wheel) == (seen.tray.has(wheel) and every _, used in begun.wheels { used != wheel })
   }
 
-  @tray.filter(wheel => begun.peg_of(wheel) is none)
+  seen.tray.filter(wheel => begun.peg_of(wheel) is none)
 }
 
 fn with_pair(begun: Train, lane: Lane, driver: Teeth, follower: Teeth) -> Train {
@@ -181,23 +139,24 @@ fn with_pair(begun: Train, lane: Lane, driver: Teeth, follower: Teeth) -> Train 
 }
 
 // Any wheels will do in a lane with no runs, so it waits for those that the others leave.
-fn Evidence.next_lane(self, begun: Train) -> Lane? {
+fn next_lane(seen: Evidence, begun: Train) -> Lane? {
   claim match result {
-    some(lane) => @level.has_lane(lane) and not begun.has_pair(lane)
-    none => begun.is_complete(@level)
+    some(lane) => seen.level.has_lane(lane) and not begun.has_pair(lane)
+    none => begun.is_complete(seen.level)
   }
 
-  empty = @level.lanes().filter(lane => not begun.has_pair(lane))
-  empty.first_where(lane => @notes.any(note => note.run.setting.engages(lane))) else empty.first()
+  empty = seen.level.lanes().filter(lane => not begun.has_pair(lane))
+  empty.first_where(lane => seen.notes.any(note => note.run.setting.engages(lane)))
+    else empty.first()
 }
 
-fn Evidence.differs(self, other: Train) -> Bool {
-  claim result == have_unequal_ratios(@level, @built, other)
+fn differs(seen: Evidence, other: Train) -> Bool {
+  claim result == have_unequal_ratios(seen.level, seen.built, other)
 
-  @level.settings().any(
+  seen.level.settings().any(
     setting => Dial.all.any(
-      which => @built.ratio(@level, setting, which) is some(ours)
-        and other.ratio(@level, setting, which) is some(theirs)
+      which => seen.built.ratio(seen.level, setting, which) is some(ours)
+        and other.ratio(seen.level, setting, which) is some(theirs)
         and not ours.equals(theirs)
     )
   )
@@ -205,14 +164,15 @@ fn Evidence.differs(self, other: Train) -> Bool {
 
 // A run of two turns or more on which a rival and the player's train read differently. Settings
 // that have runs already come first, so that the new reading narrows their charts.
-pub fn Evidence.telling_run(self, rival: Train) -> Run {
-  claim @level.allows(result.setting) and @tells_apart(rival, result)
+pub fn telling_run(seen: Evidence, rival: Train) -> Run {
+  claim seen.level.allows(result.setting) and tells_apart(seen, rival, result)
 
-  settings = @level.settings().sorted_by(setting => @notes.all(note => note.run.setting != setting))
+  settings =
+    seen.level.settings().sorted_by(setting => seen.notes.all(note => note.run.setting != setting))
   for setting in settings {
     for notches in 2 * notches_per_turn..=most_turns * notches_per_turn {
       run = Run { setting, notches }
-      if @tells_apart(rival, run) { return run }
+      if tells_apart(seen, rival, run) { return run }
     }
   }
 
@@ -220,8 +180,8 @@ pub fn Evidence.telling_run(self, rival: Train) -> Run {
   panic("a Club Run's dials can tell any two ratios apart")
 }
 
-fn Evidence.tells_apart(self, other: Train, run: Run) -> Bool {
-  Dial.all.any(which => @mark(@built, run, which) != @mark(other, run, which))
+fn tells_apart(seen: Evidence, other: Train, run: Run) -> Bool {
+  Dial.all.any(which => seen.mark(seen.built, run, which) != seen.mark(other, run, which))
 }
 
 // The builder's train agrees with every run, so it's either a rival or a match.
@@ -244,10 +204,10 @@ pub proof fn the_evidence_is_enough(played: Game) {
     }
   }
 
-  claim every other: Train { seen.admits_rival(other) == is_rival(played, other) }
+  claim every other: Train { admits_rival(seen, other) == is_rival(played, other) }
   claim every other: Train {
     every run: Run {
-      seen.tells_apart(other, run) == read_differently(played, other, run)
+      tells_apart(seen, other, run) == read_differently(played, other, run)
     }
   }
 
@@ -282,12 +242,12 @@ proof fn ratios_stay(seen: Evidence, part: Train, whole: Train) {
 proof fn parts_of_a_rival(seen: Evidence, part: Train) {
   require seen.level.idlers == 0
   claim every other: Train {
-    if seen.admits_rival(other) and is_part_of(part, other) {
+    if admits_rival(seen, other) and is_part_of(part, other) {
       seen.notes.all(note => not seen.rules_out(note, part))
-        and (seen.differs(part) or not part.is_complete(seen.level))
+        and (differs(seen, part) or not part.is_complete(seen.level))
     }
   } by {
-    if seen.admits_rival(other) and is_part_of(part, other) { ratios_stay(seen, part, other) }
+    if admits_rival(seen, other) and is_part_of(part, other) { ratios_stay(seen, part, other) }
   }
 }
 
@@ -295,15 +255,15 @@ proof fn parts_of_a_rival(seen: Evidence, part: Train) {
 proof fn the_rest_are_spare(seen: Evidence, part: Train, lane: Lane) {
   require seen.level.has_lane(lane) and every peg, _ in part.wheels { peg.lane != lane }
   claim every other: Train {
-    if seen.admits_rival(other) and is_part_of(part, other) {
+    if admits_rival(seen, other) and is_part_of(part, other) {
       other.wheel(lane, :driver) is some(driver)
         and other.wheel(lane, :follower) is some(follower)
         and driver != follower
-        and seen.spares(part).has(driver)
-        and seen.spares(part).has(follower)
+        and spares(seen, part).has(driver)
+        and spares(seen, part).has(follower)
     }
   } by {
-    if seen.admits_rival(other) and is_part_of(part, other) {
+    if admits_rival(seen, other) and is_part_of(part, other) {
       is_spare(seen, part, other, Peg { lane, role: :driver })
       is_spare(seen, part, other, Peg { lane, role: :follower })
     }
@@ -314,5 +274,5 @@ proof fn is_spare(seen: Evidence, part: Train, whole: Train, peg: Peg) {
   require whole.is_from(seen.tray, seen.level)
     and is_part_of(part, whole)
     and not part.wheels.has(peg)
-  claim if whole.wheels.get(peg) is some(wheel) { seen.spares(part).has(wheel) }
+  claim if whole.wheels.get(peg) is some(wheel) { spares(seen, part).has(wheel) }
 }

@@ -1,3 +1,4 @@
+import ./evidence { Note }
 import ./helpers { train_of }
 
 fn evidence_for(train: Str) -> Evidence {
@@ -9,7 +10,7 @@ test "a run is found for the closest ratios, and for ones that whole turns can't
     ("12:37 13:36 39:40 15:16", "12:37 13:36 38:39 15:16", 37),
     ("24:12 20:30 32:16 15:40", "24:12 20:30 18:36 15:40", 25),
   )
-  run = evidence_for(own).telling_run(train_of(:club_run, rival))
+  run = telling_run(evidence_for(own), train_of(:club_run, rival))
   expect run.notches == notches
 }
 
@@ -24,6 +25,6 @@ test "a setting that has runs is preferred, though a shorter run elsewhere would
 
   // Lane B differs by 1/2, so two turns at 2B part the road dials by just two full turns.
   seen = Evidence { ..evidence_for("20:30 24:12 15:40 32:16"), notes }
-  expect seen.telling_run(train_of(:club_run, "20:30 24:12 15:40 27:18"))
+  expect telling_run(seen, train_of(:club_run, "20:30 24:12 15:40 27:18"))
     == Run { setting: measured, notches: 25 }
 }

@@ -3,6 +3,7 @@ import storage
 import widgets/toasts
 import ./changes { Changes }
 import ./crank
+import ./evidence { Evidence }
 import ./game { BoxId, Move, Stars }
 import ./level { Lane, Level, Setting }
 import ./pairing { Pairing }
@@ -18,6 +19,7 @@ live saved = storage.slot("gearbox", Progress(), from_text: Progress.read)
 pub var level = @saved.value.last_level
 
 pub live current = @saved.value.game(@level)
+pub live seen = Evidence.of(@current)
 pub live box = @current.box
 pub live box_id = @current.box_id()
 pub live box_title = "{@box.level.title} · No. {@current.serial}"

@@ -1,12 +1,12 @@
 // A lane's shortlist: the pairings that can be built along with the other finished lanes, and that
 // give the notebook's readings. It works from an Evidence, and so can't see the builder's train.
 import ./dial { Marks, Notches }
+import ./evidence { Evidence, Note }
 import ./fraction { Fraction }
 import ./game { Game }
 import ./level { Dial, Lane, Level }
 import ./pairing { Pairing, Stock, others_are_part_of }
 import ./puzzle
-import ./rival { Evidence, Note }
 import ./train { Train }
 
 // The ratio of up to two lanes, which is small enough that no sum here can overflow.
