@@ -64,15 +64,15 @@ h2 { margin: 0; padding: 3px 16px; border: 1px solid #36526a; border-bottom: 0; 
 
 .wheels.crowded { --pixels-per-tooth: 0.86; column-gap: 2px }
 
-.spare { display: grid; place-items: center; width: auto; min-width: 32px; min-height: 36px; padding: 0; border-radius: 50%; background: none; cursor: pointer }
-.spare > :global(*) { grid-area: 1 / 1 }
-.spare :global(svg) { height: auto; transition: rotate 0.5s, opacity 0.2s }
-.spare :global(.cap), .spare :global(text) { display: none }
-.spare:hover :global(svg) { rotate: 40deg }
-.spare span { z-index: 1; width: 21px; border-radius: 50%; color: var(--ink); background: var(--paper); font: 700 14px/21px var(--font-heading); text-align: center }
-.spare[aria-pressed="true"] :global(svg) { opacity: 0.15 }
-.spare[aria-pressed="true"] span { color: #b9a382; background: #1f140b }
-.spare.unsuited { opacity: 0.45; filter: grayscale(1) }
+.tray-wheel { display: grid; place-items: center; width: auto; min-width: 32px; min-height: 36px; padding: 0; border-radius: 50%; background: none; cursor: pointer }
+.tray-wheel > :global(*) { grid-area: 1 / 1 }
+.tray-wheel :global(svg) { height: auto; transition: rotate 0.5s, opacity 0.2s }
+.tray-wheel :global(.cap), .tray-wheel :global(text) { display: none }
+.tray-wheel:hover :global(svg) { rotate: 40deg }
+.tray-wheel span { z-index: 1; width: 21px; border-radius: 50%; color: var(--ink); background: var(--paper); font: 700 14px/21px var(--font-heading); text-align: center }
+.tray-wheel[aria-pressed="true"] :global(svg) { opacity: 0.15 }
+.tray-wheel[aria-pressed="true"] span { color: #b9a382; background: #1f140b }
+.tray-wheel.unsuited { opacity: 0.45; filter: grayscale(1) }
 
 .docked .tray { position: sticky; z-index: 2; bottom: 0 }
 /* The browser leaves this much room for the tray when it brings a focused peg into view. */

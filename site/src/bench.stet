@@ -23,7 +23,7 @@ live pose = Pose {}.cranked(session.box.level, @built, session.levers, crank.tur
 pub view Bench() {
   var tray_height = 0.0
   var is_docked = false
-  live hand = carrier(@plan)
+  live carrying = carrier(@plan)
 
   // An upright train is taller than a phone, so the tray docks at the bottom if there's room.
   task dock_tray {
@@ -44,20 +44,22 @@ pub view Bench() {
     class.docked={screen.is_narrow and @is_docked}
     style.--tray-height="{@tray_height}px"
     aria-label="The bench"
-    on.touchmove={if @hand.held is not none { event.prevent_default() }}
+    on.touchmove={if @carrying.held is not none { event.prevent_default() }}
   >
     <h2>"Your train"</h2>
     <div class="board" id="board">
       <Works plan={@plan} pose={@pose} setting={session.levers} label="Your train"/>
-      for peg in train.pegs(session.box.level) key peg { <PegButton peg={peg} hand={@hand}/> }
+      for peg in train.pegs(session.box.level) key peg {
+        <PegButton peg={peg} carrying={@carrying}/>
+      }
     </div>
-    <Tray hand={@hand}/>
-    <HeldWheel hand={@hand}/>
+    <Tray carrying={@carrying}/>
+    <HeldWheel carrying={@carrying}/>
   </section>
 }
 
 // A button that lies over a peg in the drawing, and is as large as the peg's wheel.
-view PegButton(peg: Peg, hand: carrier) {
+view PegButton(peg: Peg, carrying: carrier) {
   live place = @plan.peg_place(peg)
   live size = @plan.size()
   live fitted = @built.wheels.get(peg)
@@ -65,7 +67,7 @@ view PegButton(peg: Peg, hand: carrier) {
   <button
     class="peg plain"
     class.vacant={@fitted is none}
-    class.target={hand.is_over(peg)}
+    class.target={carrying.is_over(peg)}
     class.idler={peg.role == :idler}
     style.left="{100.0 * @place.x / @size.x}%"
     style.top="{100.0 * @place.y / @size.y}%"
@@ -74,7 +76,7 @@ view PegButton(peg: Peg, hand: carrier) {
     aria-description={@fitted.map(teeth => "{teeth} teeth") else "empty"}
     aria-pressed={peg == session.chosen_peg}
     on.click={session.choose(peg)}
-    on.pointerdown={if @fitted is some(teeth) { hand.begin(teeth, event) }}
+    on.pointerdown={if @fitted is some(teeth) { carrying.begin(teeth, event) }}
     on.keydown={if event.key is "Delete" | "Backspace" { session.remove(peg) }}
   >
     if @fitted is none {
@@ -84,7 +86,7 @@ view PegButton(peg: Peg, hand: carrier) {
   </button>
 }
 
-view Tray(hand: carrier) {
+view Tray(carrying: carrier) {
   live peg = session.chosen_peg
 
   <div class="tray" id="tray">
@@ -104,22 +106,22 @@ view Tray(hand: carrier) {
       role="group"
       aria-label="The tray"
     >
-      for teeth in session.box.tray { <TrayWheel teeth={teeth} hand={hand}/> }
+      for teeth in session.box.tray { <TrayWheel teeth={teeth} carrying={carrying}/> }
     </div>
     <Lock/>
   </div>
 }
 
-view TrayWheel(teeth: Teeth, hand: carrier) {
+view TrayWheel(teeth: Teeth, carrying: carrier) {
   live holder = @built.peg_of(teeth)
 
   <button
-    class="spare plain"
+    class="tray-wheel plain"
     class.unsuited={@holder is none and not session.chosen_peg.takes(teeth)}
     aria-label="{teeth} teeth"
     aria-pressed={@holder is not none}
-    on.click={if not hand.ends_a_drag(event) { session.pick(teeth) }}
-    on.pointerdown={hand.begin(teeth, event)}
+    on.click={if not carrying.ends_a_drag(event) { session.pick(teeth) }}
+    on.pointerdown={carrying.begin(teeth, event)}
   >
     <WheelPicture teeth={teeth} style.width="calc({teeth}px * var(--pixels-per-tooth) + 16px)"/>
     <span>"{teeth}"</span>

@@ -5,7 +5,7 @@ with test_tabs
 
 test "the bench starts empty, and the tray has the box's wheels in order" {
   tab = open_tab("/")
-  expect tab.texts(css(".spare span")).join(" ") == "12 15 16 18 20 24 30 32 36"
+  expect tab.texts(css(".tray-wheel span")).join(" ") == "12 15 16 18 20 24 30 32 36"
   expect lane_ratios(tab) == "? ? ? ?" and tab.count(css(".mounted")) == 0
 }
 
@@ -16,7 +16,7 @@ test "two picks fill a lane, and a third replaces its follower" {
   expect lane_wheels(tab, "1") == "30:20" and lane_ratios(tab) == "−3/2 ? ? ?"
   tab.click("36 teeth")
   expect lane_wheels(tab, "1") == "30:36" and lane_ratios(tab) == "−5/6 ? ? ?"
-  expect tab.texts(css(`.spare[aria-pressed="true"] span`)) == ["30", "36"]
+  expect tab.texts(css(`.tray-wheel[aria-pressed="true"] span`)) == ["30", "36"]
 }
 
 test "a wheel goes back when it's picked again, or when Delete or Backspace is pressed on its peg" {

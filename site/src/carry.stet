@@ -85,9 +85,9 @@ fn is_in_sight(point: Point, tray: page.Rect, window: (Int, Int)) -> Bool {
   0.0 <= point.y < min(tray.y, F64(height))
 }
 
-pub view HeldWheel(hand: carrier) {
-  if hand.held is some(teeth) {
-    <div class="held" style.left="{hand.pointer.x}px" style.top="{hand.pointer.y}px">
+pub view HeldWheel(carrying: carrier) {
+  if carrying.held is some(teeth) {
+    <div class="held" style.left="{carrying.pointer.x}px" style.top="{carrying.pointer.y}px">
       <WheelPicture teeth={teeth} style.width="{3.0 * F64(teeth) + 8.0}px"/>
     </div>
   }

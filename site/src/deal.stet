@@ -15,7 +15,7 @@ pub fn deal(level: Level, serial: Int) -> Puzzle {
 }
 
 // The early levels keep to sizes with many factors in common, which give simple ratios.
-fn stock(level: Level) -> List<Teeth> {
+fn wheel_sizes(level: Level) -> List<Teeth> {
   match level {
     :club_run => [12, 15, 16, 18, 20, 24, 30, 32, 36, 40]
     :hill_climb | :classic => [12, 14, 15, 16, 18, 20, 21, 24, 25, 27, 28, 30, 32, 35, 36, 40]
@@ -26,7 +26,7 @@ fn stock(level: Level) -> List<Teeth> {
 
 // Deals shuffled wheels onto the pegs. The idlers go first, while there are small wheels left.
 fn attempt(level: Level, edit rng: Rng) -> Puzzle? {
-  var wheels = stock(level), pegs = List<Peg>(), secret = Train()
+  var wheels = wheel_sizes(level), pegs = List<Peg>(), secret = Train()
   rng.shuffle(edit wheels)
   for lane in rng.sample(level.lanes(), level.idlers) { pegs.push(Peg { lane, role: :idler }) }
   for lane in level.lanes() {

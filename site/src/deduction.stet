@@ -39,7 +39,7 @@ pub data Clue { notches: Notches, marks: Marks, mark: Int } where 0 <= mark < ma
 // A shaft that turns at this ratio would have given this reading.
 spec fn Clue.allows(self, ratio: Fraction) -> Bool { stops_at(ratio, @notches, @marks, @mark) }
 
-// The readings that bear on a dial at this setting. The rear lever doesn't affect the middle dial.
+// The readings on a dial's chart at this setting. The rear lever doesn't affect the middle dial.
 pub fn clues(played: Game, setting: Setting, which: Dial) -> List<Clue> {
   // Each is a true reading of this shaft.
   claim if played.box.secret.ratio(played.box.level, setting, which) is some(truth) {
@@ -58,19 +58,20 @@ pub fn clues(played: Game, setting: Setting, which: Dial) -> List<Clue> {
   }
 
   // They're just what the notebook says.
-  spec runs = runs_bearing_on(played.runs, setting, which)
+  spec runs = charted_runs(played.runs, setting, which)
   claim result.size == runs.size and every at, clue in result {
     clue.notches == runs[at].notches and clue.mark == played.box.reading(runs[at], which)
   }
 
-  runs_bearing_on(played.runs, setting, which).map(run => Clue {
+  charted_runs(played.runs, setting, which).map(run => Clue {
     notches: run.notches,
     marks: played.box.level.marks,
     mark: played.box.reading(run, which),
   })
 }
 
-fn runs_bearing_on(runs: [Run], setting: Setting, which: Dial) -> List<Run> {
+// The runs that had the same lanes in gear before a dial. The player's wheels play no part in this.
+fn charted_runs(runs: [Run], setting: Setting, which: Dial) -> List<Run> {
   runs.filter(
     run => run.setting.front == setting.front and (which == :middle or run.setting == setting)
   )

@@ -132,8 +132,7 @@ pub fn Game.record(edit self, run: Run) {
   if @is_sealed() and @box.level.allows(run.setting) and not @runs.has(run) { @runs.push(run) }
 }
 
-// Whether any run in the notebook bears on a lane.
-pub fn Game.has_readings_for(self, lane: Lane) -> Bool {
+pub fn Game.has_run_bearing_on(self, lane: Lane) -> Bool {
   @runs.any(run => run.bears_on(lane, @built))
 }
 
@@ -154,7 +153,7 @@ pub fn Game.can_open_shortlist(self, lane: Lane) -> Bool {
   @is_sealed()
     and @box.level.has_lane(lane)
     and not @shortlists.has(lane)
-    and @has_readings_for(lane)
+    and @has_run_bearing_on(lane)
 }
 
 pub fn Game.open_shortlist(edit self, lane: Lane) {

@@ -10,6 +10,7 @@ import ./dial { Marks }
 pub type Gate = Int where 0 <= it <= 2
 pub type GateCount = Int where 2 <= it <= 3
 
+// `spares` is how many of the tray's wheels the builder's train leaves out.
 pub table Level | title: Str | front_gates: GateCount | rear_gates: GateCount
     | has_final_drive: Bool | idlers: Size | spares: Size | marks: Marks | par: Int {
   club_run   | "Club Run"   | 2 | 2 | false | 0 | 1 | 60 | 4

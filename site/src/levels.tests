@@ -39,7 +39,7 @@ test "the page deals each level's numbered boxes in order, just as the other tes
   for serial in 1..=3 {
     box = deal(level, serial)
     expect title(tab) == "{level.title} · No. {serial}"
-    expect tab.texts(css(".spare span")) == box.tray.map(wheel => "{wheel}")
+    expect tab.texts(css(".tray-wheel span")) == box.tray.map(wheel => "{wheel}")
     give_up(tab)
     expect bench(tab, level: level) == text_of(level, box.secret)
     tab.click("Another {level.title}")

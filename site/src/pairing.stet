@@ -41,8 +41,8 @@ fn Pairing.small_wheels(self) -> Int {
 }
 
 // What the other finished lanes leave for a lane. A wheel that's serving as an idler is among the
-// `wheels`, and `small_to_spare` is how many small ones can go before some idler is left without.
-pub type Stock { wheels: List<Teeth>, small_to_spare: Int, has_idlers: Bool }
+// `wheels`, and `small_surplus` is how many small ones can go before some idler is left without.
+pub type Stock { wheels: List<Teeth>, small_surplus: Int, has_idlers: Bool }
 
 pub fn Stock.left_for(lane: Lane, built: Train, tray: [Teeth], level: Level) -> Stock {
   claim every wheel: Teeth {
@@ -57,7 +57,7 @@ pub fn Stock.left_for(lane: Lane, built: Train, tray: [Teeth], level: Level) -> 
     wheels: tray.filter(
       wheel => not lanes.any(other => other != lane and is_given(wheel, built, other))
     ),
-    small_to_spare: tray.count(is_small) - small_wheels_besides(lane, built, lanes),
+    small_surplus: tray.count(is_small) - small_wheels_besides(lane, built, lanes),
     has_idlers: level.idlers > 0,
   }
 }
@@ -96,14 +96,14 @@ pub fn Stock.has(self, one: Pairing) -> Bool {
     and @wheels.has(one.follower)
     and one.driver != one.follower
     and (@has_idlers or not one.has_idler)
-    and one.small_wheels() <= @small_to_spare
+    and one.small_wheels() <= @small_surplus
 }
 
 // Whether two of its pairings can be built at once.
 pub fn Stock.has_both(self, one: Pairing, other: Pairing) -> Bool {
   not one.uses(other.driver)
     and not one.uses(other.follower)
-    and one.small_wheels() + other.small_wheels() <= @small_to_spare
+    and one.small_wheels() + other.small_wheels() <= @small_surplus
 }
 
 // The train with one lane replaced by this pairing, or none if it can't be built along with the

@@ -12,7 +12,7 @@ pub const most_listed = 20
 pub view Shortlist() {
   live lane = session.chosen_peg.lane
   live is_open = session.current.shortlists.has(@lane)
-  live has_readings = session.current.has_readings_for(@lane)
+  live has_usable_run = session.current.has_run_bearing_on(@lane)
 
   // The focus comes here when the button goes, so that Tab leads on to the entries.
   <section class="shortlist paper light" aria-label="Shortlist" tabindex="-1">
@@ -28,7 +28,7 @@ pub view Shortlist() {
         </button>
       }
     </header>
-    if not @has_readings {
+    if not @has_usable_run {
       <p class="muted">{what_is_missing(session.current, @lane)}</p>
     } else if @is_open {
       <Entries lane={@lane}/>

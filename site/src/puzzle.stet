@@ -51,8 +51,8 @@ pub fn Puzzle.ratio(self, setting: Setting, which: Dial) -> Fraction {
 pub data Run { setting: Setting, notches: Notches }
 pub Run is Json
 
-// Whether a run says anything about a lane. The road dial only does once its front lane is
-// finished.
+// Whether a lane's shortlist can use a run. It can use the road dial only once the run's front lane
+// is finished.
 pub fn Run.bears_on(self, lane: Lane, built: Train) -> Bool {
   @setting.engages(lane) and (lane is :front(_) or built.has_pair(:front(@setting.front)))
 }

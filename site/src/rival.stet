@@ -66,22 +66,22 @@ pub fn find_rival(seen: Evidence, begun: Train = Train()) -> Train? {
 
   proof parts_of_a_rival(seen, begun)
   lane = next_lane(seen, begun) else return if differs(seen, begun) { begun } else { none }
-  spares = spares(seen, begun)
+  wheels = unfitted(seen, begun)
   notes = seen.notes.filter(note => note.run.setting.engages(lane))
-  proof the_rest_are_spare(seen, begun, lane)
-  for drivers_done, driver in spares {
+  proof the_rest_are_unfitted(seen, begun, lane)
+  for drivers_done, driver in wheels {
     invariant every other: Train {
       if admits_rival(seen, other) and is_part_of(begun, other) {
-        every tried in spares[..drivers_done] { other.wheel(lane, :driver) != tried }
+        every tried in wheels[..drivers_done] { other.wheel(lane, :driver) != tried }
       }
     }
 
-    for followers_done, follower in spares {
+    for followers_done, follower in wheels {
       invariant every other: Train {
         if admits_rival(seen, other)
             and is_part_of(begun, other)
             and other.wheel(lane, :driver) == driver {
-          every tried in spares[..followers_done] { other.wheel(lane, :follower) != tried }
+          every tried in wheels[..followers_done] { other.wheel(lane, :follower) != tried }
         }
       }
 
@@ -101,7 +101,8 @@ pub fn find_rival(seen: Evidence, begun: Train = Train()) -> Train? {
   none
 }
 
-fn spares(seen: Evidence, begun: Train) -> List<Teeth> {
+// The tray's wheels that aren't in a train yet.
+fn unfitted(seen: Evidence, begun: Train) -> List<Teeth> {
   claim every wheel: Teeth {
     result.has(wheel) == (seen.tray.has(wheel) and every _, used in begun.wheels { used != wheel })
   }
@@ -252,27 +253,27 @@ proof fn parts_of_a_rival(seen: Evidence, part: Train) {
 }
 
 // A rival's wheels for an empty lane are among those that haven't been used.
-proof fn the_rest_are_spare(seen: Evidence, part: Train, lane: Lane) {
+proof fn the_rest_are_unfitted(seen: Evidence, part: Train, lane: Lane) {
   require seen.level.has_lane(lane) and every peg, _ in part.wheels { peg.lane != lane }
   claim every other: Train {
     if admits_rival(seen, other) and is_part_of(part, other) {
       other.wheel(lane, :driver) is some(driver)
         and other.wheel(lane, :follower) is some(follower)
         and driver != follower
-        and spares(seen, part).has(driver)
-        and spares(seen, part).has(follower)
+        and unfitted(seen, part).has(driver)
+        and unfitted(seen, part).has(follower)
     }
   } by {
     if admits_rival(seen, other) and is_part_of(part, other) {
-      is_spare(seen, part, other, Peg { lane, role: :driver })
-      is_spare(seen, part, other, Peg { lane, role: :follower })
+      is_unfitted(seen, part, other, Peg { lane, role: :driver })
+      is_unfitted(seen, part, other, Peg { lane, role: :follower })
     }
   }
 }
 
-proof fn is_spare(seen: Evidence, part: Train, whole: Train, peg: Peg) {
+proof fn is_unfitted(seen: Evidence, part: Train, whole: Train, peg: Peg) {
   require whole.is_from(seen.tray, seen.level)
     and is_part_of(part, whole)
     and not part.wheels.has(peg)
-  claim if whole.wheels.get(peg) is some(wheel) { spares(seen, part).has(wheel) }
+  claim if whole.wheels.get(peg) is some(wheel) { unfitted(seen, part).has(wheel) }
 }

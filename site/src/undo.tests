@@ -10,7 +10,7 @@ with test_tabs
 const complaint = "The lock holds. At 1B, your road dial turns too fast."
 
 fn in_tray(tab: BrowserTab) -> Text {
-  tab.texts(css(`.spare[aria-pressed="false"] span`)).join(" ")
+  tab.texts(css(`.tray-wheel[aria-pressed="false"] span`)).join(" ")
 }
 
 fn wheel_on(tab: BrowserTab, peg: Str) -> Text? { tab.attribute(peg, "aria-description") }

@@ -25,8 +25,8 @@ pub fn Winding.follow(edit self, to: Point) {
   claim @hand == old @hand
 
   by = (to.angle() - @place.angle() + 0.5).floor_mod(1.0) - 0.5
-  is_slipping = @hand == :finger and min(@place.length(), to.length()) < hub_radius
-  if not is_slipping { @turns = (@turns + by).clamp(0.0, F64(most_turns)) }
+  is_finger_at_hub = @hand == :finger and min(@place.length(), to.length()) < hub_radius
+  if not is_finger_at_hub { @turns = (@turns + by).clamp(0.0, F64(most_turns)) }
   @place = to
 }
 
