@@ -6,7 +6,9 @@ import ./bench { Bench }
 import ./bicycle { Bicycle }
 import ./case { SealedCase }
 import ./chart { Chart }
+import ./controls
 import ./crank
+import ./fitting
 import ./game
 import ./help { Help }
 import ./instruments { Metals }
@@ -30,6 +32,12 @@ claim never uses crank.grab except [case.take_hold]
 // A run is made by the button or by letting go of the crank, and in no other way.
 claim never uses session.record except [crank.turn, crank.release]
 
+// The controls are reset whenever this tab changes level.
+claim never uses session.visit except [levels.change_level]
+
+// Only the moves about wheels are made as changes, so a run can't be noted that way either.
+claim never uses session.change_wheels except [fitting.fit, fitting.remove, fitting.fit_lane]
+
 view Page() {
   <div class="page dark">
     <Metals/>
@@ -41,7 +49,7 @@ view Page() {
     <tabs.Panel id="levels">
       <main key={session.box_title}>
         if session.current.is_sealed() {
-          <p class="advice" role="status">{advice(session.current, session.levers)}</p>
+          <p class="advice" role="status">{advice(session.current, controls.levers)}</p>
           <div class="measuring"><SealedCase/><Chart/></div>
           <div class="building"><Bench/><Shortlist/><Notebook/></div>
         } else {

@@ -2,7 +2,9 @@
 import page
 import ./carry { HeldWheel, carrier }
 import ./chart { LaneTarget }
+import ./controls
 import ./crank
+import ./fitting
 import ./layout { Layout, Pose }
 import ./lock { Lock }
 import ./screen
@@ -18,7 +20,7 @@ const room_to_stay = 100.0
 
 live built = session.current.built
 live plan = Layout { level: session.box.level, built: @built, is_upright: screen.is_narrow }
-live pose = Pose {}.cranked(session.box.level, @built, session.levers, crank.turns)
+live pose = Pose {}.cranked(session.box.level, @built, controls.levers, crank.turns)
 
 pub view Bench() {
   var tray_height = 0.0
@@ -48,7 +50,7 @@ pub view Bench() {
   >
     <h2>"Your train"</h2>
     <div class="board" id="board">
-      <Works plan={@plan} pose={@pose} setting={session.levers} label="Your train"/>
+      <Works plan={@plan} pose={@pose} setting={controls.levers} label="Your train"/>
       for peg in train.pegs(session.box.level) key peg {
         <PegButton peg={peg} carrying={@carrying}/>
       }
@@ -74,10 +76,10 @@ view PegButton(peg: Peg, carrying: carrier) {
     style.width="{200.0 * (max(@plan.radius(peg), 9.0) + 5.0) / @size.x}%"
     aria-label={peg.title()}
     aria-description={@fitted.map(teeth => "{teeth} teeth") else "empty"}
-    aria-pressed={peg == session.chosen_peg}
-    on.click={session.choose(peg)}
+    aria-pressed={peg == controls.chosen_peg}
+    on.click={controls.choose(peg)}
     on.pointerdown={if @fitted is some(teeth) { carrying.begin(teeth, event) }}
-    on.keydown={if event.key is "Delete" | "Backspace" { session.remove(peg) }}
+    on.keydown={if event.key is "Delete" | "Backspace" { fitting.remove(peg) }}
   >
     if @fitted is none {
       // An idler's peg lies between two lanes, so it says which is its own.
@@ -87,7 +89,7 @@ view PegButton(peg: Peg, carrying: carrier) {
 }
 
 view Tray(carrying: carrier) {
-  live peg = session.chosen_peg
+  live peg = controls.chosen_peg
 
   <div class="tray" id="tray">
     <p class="prompt">
@@ -117,10 +119,10 @@ view TrayWheel(teeth: Teeth, carrying: carrier) {
 
   <button
     class="tray-wheel plain"
-    class.unsuited={@holder is none and not session.chosen_peg.takes(teeth)}
+    class.unsuited={@holder is none and not controls.chosen_peg.takes(teeth)}
     aria-label="{teeth} teeth"
     aria-pressed={@holder is not none}
-    on.click={if not carrying.ends_a_drag(event) { session.pick(teeth) }}
+    on.click={if not carrying.ends_a_drag(event) { fitting.pick(teeth) }}
     on.pointerdown={carrying.begin(teeth, event)}
   >
     <WheelPicture teeth={teeth} style.width="calc({teeth}px * var(--pixels-per-tooth) + 16px)"/>

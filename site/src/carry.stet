@@ -1,9 +1,9 @@
 // Dragging a wheel from the tray or a peg, and dropping it on a peg or off the board.
 import page
 import extra/sortable/dragging
+import ./fitting
 import ./geometry { Point }
 import ./layout { Layout }
-import ./session
 import ./train { Peg, Teeth }
 import ./wheel { WheelPicture }
 
@@ -65,8 +65,8 @@ pub helper carrier(plan: Layout) {
     wheel = @held else return
     aim()
     match @landing {
-      :on_peg(peg) => session.fit(peg, wheel)
-      :off_board => if plan.built.peg_of(wheel) is some(peg) { session.remove(peg) }
+      :on_peg(peg) => fitting.fit(peg, wheel)
+      :off_board => if plan.built.peg_of(wheel) is some(peg) { fitting.remove(peg) }
       :on_board => {}
     }
 

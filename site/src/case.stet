@@ -1,4 +1,5 @@
 // The sealed case, with the controls for making a run.
+import ./controls
 import ./crank
 import ./dial { Notches, most_turns, notches_per_turn, turns_text }
 import ./geometry { Point }
@@ -105,14 +106,14 @@ pub view Levers() {
     <Lever
       title="Front lever"
       lanes={@lanes.filter(lane => lane is :front(_))}
-      engaged={:front(session.levers.front)}
-      on.shift={session.shift(value)}
+      engaged={:front(controls.levers.front)}
+      on.shift={controls.shift(value)}
     />
     <Lever
       title="Rear lever"
       lanes={@lanes.filter(lane => lane is :rear(_))}
-      engaged={:rear(session.levers.rear)}
-      on.shift={session.shift(value)}
+      engaged={:rear(controls.levers.rear)}
+      on.shift={controls.shift(value)}
     />
   </div>
 }

@@ -1,4 +1,5 @@
 // The chart of the ratios that still fit the readings, for the levers as they're set.
+import ./controls
 import ./deduction { Band, Clue, decimal_text }
 import ./fraction { Fraction }
 import ./level { Dial, Lane }
@@ -12,7 +13,7 @@ const rows_height = 30.0
 pub view Chart() {
   <section class="paper light" aria-label="Ratios that still fit">
     <header>
-      <h2>"Ratios at {session.levers.label()}"</h2>
+      <h2>"Ratios at {controls.levers.label()}"</h2>
       <p>"dial turns for one crank turn"</p>
     </header>
     for which in Dial.all { <Strip which={which}/> }
@@ -20,9 +21,9 @@ pub view Chart() {
 }
 
 view Strip(which: Dial) {
-  live readings = deduction.clues(session.current, session.levers, which)
+  live readings = deduction.clues(session.current, controls.levers, which)
   live bands = deduction.possible(@readings)
-  live own = session.current.built.ratio(session.box.level, session.levers, which)
+  live own = session.current.built.ratio(session.box.level, controls.levers, which)
   live fits = @own is some(ratio) and @bands.any(band => band.holds(ratio))
 
   <div
@@ -59,7 +60,7 @@ fn summary(readings: [Clue], bands: [Band]) -> Text {
 pub view LaneTarget(lane: Lane) {
   live readings = deduction.clues(
     session.current,
-    session.levers,
+    controls.levers,
     if lane is :front(_) { :middle } else { :road },
   )
   live bands = deduction.possible(@readings)
@@ -67,7 +68,7 @@ pub view LaneTarget(lane: Lane) {
   if not @readings.is_empty() and @bands[..] is [band] {
     if lane is :front(_) {
       <p class="remainder">
-        "Lane {Lane.front(session.levers.front).label()} is " <b>{band.to_text()}</b>
+        "Lane {Lane.front(controls.levers.front).label()} is " <b>{band.to_text()}</b>
       </p>
     } else {
       <Remainder band={band}/>
@@ -77,8 +78,8 @@ pub view LaneTarget(lane: Lane) {
 
 // The road dial's ratio is a product, and this does the division for the player.
 view Remainder(band: Band) {
-  front = Lane.front(session.levers.front)
-  rear = Lane.rear(session.levers.rear)
+  front = Lane.front(controls.levers.front)
+  rear = Lane.rear(controls.levers.rear)
   factor = session.current.built.lane_ratio(front) else return
   rest = if session.box.level.has_final_drive {
     "{rear.label()} × final"

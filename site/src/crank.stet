@@ -1,10 +1,13 @@
-// The crank's motion, whether it's turned by the button or wound by hand.
+// The crank's motion, whether it's turned by the button or wound by hand, and the run that it last
+// made.
 import widgets/toasts
+import ./controls
 import ./dial { Notches, notches_per_turn }
 import ./game { BoxId }
 import ./geometry { Point }
 import ./level { Setting }
 import ./puzzle { Run }
+import ./screen
 import ./session
 import ./winding { Hand, Winding }
 
@@ -15,11 +18,20 @@ data Grip { pointer: Int, winding: Winding, box: BoxId, setting: Setting }
 type Motion = resting | turning(turns: F64, goal: Notches) | held(Grip)
 
 var motion = Motion.resting
+var last_run: Run? = none
 
 pub live is_moving = @motion != :resting
 
-// The run that the dials are showing, if they aren't at zero or covered.
-pub live shown_run: Run? = if @is_moving { none } else { session.last_run }
+// The dials show the last run while the crank rests, if it's in the notebook and the levers are
+// where they were for it.
+pub live shown_run: Run? = if not @is_moving
+    and @last_run is some(run)
+    and run.setting == controls.levers
+    and session.current.runs.has(run) {
+  run
+} else {
+  none
+}
 
 // How far the crank has gone from zero.
 pub live turns = match @motion {
@@ -35,18 +47,23 @@ pub live shown_notches: Int = match @motion {
   :resting => @shown_run?.notches else 0
 }
 
+// The button still takes presses while it looks disabled, and so does Enter in the amount's field.
+// `skip` ignores those during its own run, but doesn't know of a hand that's holding the crank.
 pub action turn(notches: Notches) {
   skip if running
 
-  if @is_moving { return }
+  if @motion is :held(_) { return }
   id = session.box_id
-  run = Run { setting: session.levers, notches }
-  if not prefers_stillness() { await play_out(notches) }
+  run = Run { setting: controls.levers, notches }
+  if not screen.prefers_stillness() { await play_out(notches) }
   @motion = :resting
-  session.record(id, run)
+  note(id, run)
 }
 
-pub fn prefers_stillness() -> Bool { Window.matches_media("(prefers-reduced-motion: reduce)") }
+fn note(id: BoxId, run: Run) {
+  @last_run = run
+  session.record(id, run)
+}
 
 // A long run takes a little longer to watch than a short one, and each eases in and out.
 fn play_out(notches: Notches) {
@@ -66,7 +83,7 @@ pub fn grab(pointer: Int, hand: Hand, place: Point) {
 
   if @is_moving { return }
   winding = Winding(hand, place)
-  @motion = :held(Grip { pointer, winding, box: session.box_id, setting: session.levers })
+  @motion = :held(Grip { pointer, winding, box: session.box_id, setting: controls.levers })
 }
 
 fn grip_of(pointer: Int) -> Grip? {
@@ -88,7 +105,7 @@ pub fn release(pointer: Int) -> Notches? {
     return none
   }
 
-  session.record(grip.box, Run { setting: grip.setting, notches })
+  note(grip.box, Run { setting: grip.setting, notches })
   notches
 }
 
@@ -104,8 +121,9 @@ pub fn slip(pointer: Int) {
   if grip_of(pointer) is not none { @motion = :resting }
 }
 
-// Drops any run that's under way, so that it isn't noted against another box.
-pub fn halt() {
+// Zeroes the dials, and drops any run that's under way, so that it isn't noted against another box.
+pub fn reset() {
   turn.stop()
   @motion = :resting
+  @last_run = none
 }

@@ -1,8 +1,30 @@
-// The choice of level, with the stars that have been won at each.
+// Going from one box to another: the choice of level, with the stars that have been won at each,
+// and the ways on from an open case.
 import icons { Icon }
 import widgets/tabs
+import ./controls
+import ./crank
 import ./level { Level }
 import ./session
+
+// The reset comes first, so that the levers are never at a setting that the new level lacks.
+pub fn change_level(next: Level) {
+  if next == session.level { return }
+  reset_for_new_box()
+  session.visit(next)
+}
+
+// Another tab may deal the next box at any moment.
+task follow_box {
+  restart on session.box_id
+
+  reset_for_new_box()
+}
+
+fn reset_for_new_box() {
+  crank.reset()
+  controls.reset()
+}
 
 pub view LevelTabs() {
   <tabs.Tabs
@@ -11,7 +33,7 @@ pub view LevelTabs() {
     aria-label="Levels"
     items={Level.all}
     selected={session.level}
-    on.select={session.go_to(value)}
+    on.select={change_level(value)}
   >
     view label(choice) {
       stars = session.best_stars(choice)
@@ -33,7 +55,7 @@ pub view Onward() {
   live next = Level.all.get(Int(session.level) + 1)
 
   fn go_on_to(harder: Level) {
-    session.go_to(harder)
+    change_level(harder)
     show_top()
   }
 

@@ -1,6 +1,7 @@
 // The buttons that undo a change and open the case, and what the lock says about a wrong train.
 import icons { Icon }
 import widgets/dialog
+import ./controls
 import ./puzzle { Fault }
 import ./session
 
@@ -25,7 +26,7 @@ pub view Lock() {
         <Icon name={icons.undo_2}/>"Undo"
       </button>
       <button class="ghost" on.click={await give_up()}>"Give up"</button>
-      <button class="primary" disabled={not @played.can_try()} on.click={session.try_lock()}>
+      <button class="primary" disabled={not @played.can_try()} on.click={try_lock()}>
         <Icon name={icons.key_round}/>"Try the lock"
       </button>
     </div>
@@ -45,6 +46,12 @@ fn fault_text(fault: Fault) -> Text {
   }
 
   "At {fault.setting.label()}, your {fault.dial.name} dial {how}."
+}
+
+// If the lock finds a fault, the levers go to where it is.
+fn try_lock() {
+  session.try_lock()
+  if session.current.fault is some(fault) { controls.move_levers(fault.setting) }
 }
 
 fn give_up() {

@@ -2,7 +2,7 @@
 import icons { Icon }
 import ./bicycle { Bicycle }
 import ./case { Levers }
-import ./crank
+import ./controls
 import ./fraction { Fraction }
 import ./layout { Layout, Pose }
 import ./levels { Onward }
@@ -14,7 +14,7 @@ const crank_turns_per_second = 0.22
 
 pub view OpenedCase() {
   var pose = Pose {}
-  var is_paused = crank.prefers_stillness()
+  var is_paused = screen.prefers_stillness()
   var shows_own = false
   live level = session.box.level
   live shown = if @shows_own { session.current.built } else { session.box.secret }
@@ -29,7 +29,7 @@ pub view OpenedCase() {
       // A hidden tab gets no frames, so a long gap counts as a short one.
       seconds = min(now - last_frame, 50.0) / 1000.0
       last_frame = now
-      @pose = @pose.cranked(@level, @shown, session.levers, seconds * crank_turns_per_second)
+      @pose = @pose.cranked(@level, @shown, controls.levers, seconds * crank_turns_per_second)
     }
   }
 
@@ -37,7 +37,7 @@ pub view OpenedCase() {
     <div class="result">
       <div class="verdict"><Verdict/></div>
       <Bicycle crank_turns={@pose.of(:crank)} road_turns={@pose.of(:road)}/>
-      <p class="gear">{gear_text(@shown.ratio(@level, session.levers, :road))}</p>
+      <p class="gear">{gear_text(@shown.ratio(@level, controls.levers, :road))}</p>
       <Onward/>
     </div>
     <div class="casing enamel">
@@ -46,7 +46,7 @@ pub view OpenedCase() {
         <Works
           plan={Layout { level: @level, built: @shown, is_upright: screen.is_narrow }}
           pose={@pose}
-          setting={session.levers}
+          setting={controls.levers}
           label={if @shows_own { "Your train" } else { "The builder's train" }}
         />
         <div class="door left enamel"></div>
@@ -73,7 +73,7 @@ pub view OpenedCase() {
 }
 
 fn gear_text(road_ratio: Fraction?) -> Text {
-  gear = session.levers.label()
+  gear = controls.levers.label()
   ratio = road_ratio else return "In {gear}, the drive doesn't reach the road wheel."
   direction = if ratio.is_negative() { "backward" } else { "forward" }
   "In {gear}, the road wheel goes {direction} at {ratio.abs().to_text()} of the crank's speed."

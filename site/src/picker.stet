@@ -1,5 +1,7 @@
 // The shortlist for the chosen peg's lane, and the button that opens it.
 import icons { Icon }
+import ./controls
+import ./fitting
 import ./game { Game }
 import ./level { Lane }
 import ./pairing { Pairing }
@@ -10,7 +12,7 @@ pub const most_listed = 20
 
 // It's below the bench, since a phone's tray would cover the pegs if it grew.
 pub view Shortlist() {
-  live lane = session.chosen_peg.lane
+  live lane = controls.chosen_peg.lane
   live is_open = session.current.shortlists.has(@lane)
   live has_usable_run = session.current.has_run_bearing_on(@lane)
 
@@ -50,7 +52,7 @@ view Entries(lane: Lane) {
           aria-label={entry.to_text()}
           aria-description="{if entry.has_idler { "with an idler, " } else { "" }}ratio {entry.ratio().to_text()}"
           aria-pressed={entry == @fitted}
-          on.click={session.fit_lane(lane, entry)}
+          on.click={fitting.fit_lane(lane, entry)}
         >
           <b>{entry.to_text()}</b>
           <small>{entry.ratio().to_text()}</small>

@@ -1,4 +1,5 @@
-// The window's height, and whether it's too narrow for a train to be drawn from left to right.
+// The window's height, whether it's too narrow for a train to be drawn from left to right, and
+// whether the player has asked for less motion.
 
 const narrow = "(max-width: 700px)"
 
@@ -12,3 +13,5 @@ task follow_window {
     @window_height = Window.size().1
   }
 }
+
+pub fn prefers_stillness() -> Bool { Window.matches_media("(prefers-reduced-motion: reduce)") }
