@@ -74,6 +74,16 @@ h2 { margin: 0; padding: 3px 16px; border: 1px solid #36526a; border-bottom: 0; 
 .tray-wheel[aria-pressed="true"] span { color: #b9a382; background: #1f140b }
 .tray-wheel.unsuited { opacity: 0.45; filter: grayscale(1) }
 
+.tray-foot { display: flex; flex-wrap: wrap; align-items: center; justify-content: end; gap: 6px 8px }
+.buttons { display: flex; flex-wrap: wrap; justify-content: end; gap: 6px 8px }
+
+/* The buttons share one row, since a taller tray would cover more of the pegs. */
+@media (max-width: 420px) {
+  .buttons { flex: 1; justify-content: space-between; column-gap: 0 }
+  .buttons :global(button.ghost) { padding-inline: 6px }
+  .buttons :global(.ghost svg) { display: none }
+}
+
 .docked .tray { position: sticky; z-index: 2; bottom: 0 }
 /* The browser leaves this much room for the tray when it brings a focused peg into view. */
 .docked .peg { scroll-margin-bottom: calc(var(--tray-height) + 8px) }

@@ -6,10 +6,11 @@ import ./controls
 import ./crank
 import ./fitting
 import ./layout { Layout, Pose }
-import ./lock { Lock }
+import ./lock { LockButtons, LockMessage }
 import ./screen
 import ./session
 import ./train { Peg, Teeth }
+import ./undo { UndoButton }
 import ./wheel { WheelPicture }
 import ./works { Works }
 
@@ -110,7 +111,10 @@ view Tray(carrying: carrier) {
     >
       for teeth in session.box.tray { <TrayWheel teeth={teeth} carrying={carrying}/> }
     </div>
-    <Lock/>
+    <div class="tray-foot">
+      <LockMessage/>
+      <div class="buttons"><UndoButton/><LockButtons/></div>
+    </div>
   </div>
 }
 

@@ -5,6 +5,7 @@ import ./level { Lane }
 import ./pairing { Pairing }
 import ./session
 import ./train { Peg, Teeth }
+import ./undo
 
 // A wheel from the tray goes on the chosen peg, and one that's in use goes back to the tray.
 pub fn pick(wheel: Teeth) {
@@ -24,7 +25,7 @@ pub fn fit(peg: Peg, wheel: Teeth) {
     return
   }
 
-  session.change_wheels(:fit(peg, wheel))
+  undo.change_wheels(:fit(peg, wheel))
   follower = Peg { ..peg, role: :follower }
   controls.choose(
     if peg.role == :driver and not session.current.built.wheels.has(follower) {
@@ -35,9 +36,9 @@ pub fn fit(peg: Peg, wheel: Teeth) {
   )
 }
 
-pub fn remove(peg: Peg) { session.change_wheels(:remove(peg)) }
+pub fn remove(peg: Peg) { undo.change_wheels(:remove(peg)) }
 
 pub fn fit_lane(lane: Lane, entry: Pairing) {
-  session.change_wheels(:fit_lane(lane, entry))
+  undo.change_wheels(:fit_lane(lane, entry))
   controls.engage(lane)
 }

@@ -1,36 +1,32 @@
-// The buttons that undo a change and open the case, and what the lock says about a wrong train.
+// The buttons that open the case, and what the lock says about a wrong train.
 import icons { Icon }
 import widgets/dialog
 import ./controls
 import ./puzzle { Fault }
 import ./session
 
-pub view Lock() {
+pub view LockMessage() {
   live played = session.current
   live unfinished = unfinished_lanes()
 
-  <div class="lock">
-    <p role="status" class.fault={@played.fault is not none}>
-      if @played.fault is some(fault) {
-        "The lock holds. {fault_text(fault)}"
-      } else if @unfinished > 0 {
-        "{@unfinished.with_noun("lane", "lanes")} still to fit."
-      } else if @played.wrong_tries == 0 {
-        "Every lane is fitted. A wrong try costs a star."
-      } else {
-        "Every lane is fitted. Another try costs nothing."
-      }
-    </p>
-    <div class="buttons">
-      <button class="ghost" disabled={not session.can_undo} on.click={session.undo()}>
-        <Icon name={icons.undo_2}/>"Undo"
-      </button>
-      <button class="ghost" on.click={await give_up()}>"Give up"</button>
-      <button class="primary" disabled={not @played.can_try()} on.click={try_lock()}>
-        <Icon name={icons.key_round}/>"Try the lock"
-      </button>
-    </div>
-  </div>
+  <p class="lock" role="status" class.fault={@played.fault is not none}>
+    if @played.fault is some(fault) {
+      "The lock holds. {fault_text(fault)}"
+    } else if @unfinished > 0 {
+      "{@unfinished.with_noun("lane", "lanes")} still to fit."
+    } else if @played.wrong_tries == 0 {
+      "Every lane is fitted. A wrong try costs a star."
+    } else {
+      "Every lane is fitted. Another try costs nothing."
+    }
+  </p>
+}
+
+pub view LockButtons() {
+  <button class="ghost" on.click={await give_up()}>"Give up"</button>
+  <button class="primary" disabled={not session.current.can_try()} on.click={try_lock()}>
+    <Icon name={icons.key_round}/>"Try the lock"
+  </button>
 }
 
 fn unfinished_lanes() -> Int {

@@ -88,7 +88,7 @@ pub fn awards(tab: BrowserTab) -> List<Text> { tab.texts(css(".awards .won")) }
 // What the chart gives for the middle dial and the road dial.
 pub fn ranges(tab: BrowserTab) -> List<Text> { tab.texts(css(".range")) }
 
-pub fn lock_says(tab: BrowserTab) -> Text { tab.texts(css(".lock p")).join("") }
+pub fn lock_says(tab: BrowserTab) -> Text { tab.texts(css(".lock")).join("") }
 
 pub fn advises(tab: BrowserTab, words: Str) -> Bool { tab.has_text(css(".advice"), words) }
 

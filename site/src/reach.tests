@@ -149,8 +149,8 @@ test "at 320 pixels, every peg is in reach, and the tray's buttons share a row t
   crank(tab, 2)
   build(tab, "16:24 - 30:18 -")
   tab_through_pegs(tab, :club_run, 568)
-  buttons = tab.bounding_boxes(css(".lock button"))
-  expect tab.texts(css(".lock button")) == ["Undo", "Give up", "Try the lock"]
+  buttons = tab.bounding_boxes(css(".tray-foot button"))
+  expect tab.texts(css(".tray-foot button")) == ["Undo", "Give up", "Try the lock"]
   for button in buttons {
     expect 0.0 <= button.x and button.x + button.width <= 320.0
     expect button.y == buttons[0].y and button.y + button.height <= 568.0

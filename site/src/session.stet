@@ -1,8 +1,8 @@
 // The save, and which of its games this tab is playing. Every move goes through here.
 import storage
-import ./changes { Changes }
+import ./changes
 import ./evidence { Evidence }
-import ./game { BoxId, Move, Stars }
+import ./game { BoxId, Move, Snapshot, Stars }
 import ./level { Lane, Level }
 import ./progress { Progress }
 import ./puzzle { Run }
@@ -18,30 +18,20 @@ pub live box = @current.box
 pub live box_id = @current.box_id()
 pub live box_title = "{@box.level.title} · No. {@current.serial}"
 
-// These aren't saved, so each tab has its own.
-var own_changes = Changes()
-pub live can_undo = @own_changes.can_undo(@box_id)
-
 pub fn best_stars(at: Level) -> Stars { @saved.value.stars(at) }
 
 // A move is made on the newest save, which this tab may not have heard of yet. One that takes time
 // has to name the box that it began on.
 fn play(id: BoxId, move: Move) { @saved.change(it => it.play(id, move)) }
 
-// Undo goes back to how the bench stood in that newest save, and not to what this tab last showed.
-pub fn change_wheels(move: Move) {
+// Returns how the bench stood before, unless no wheel moved. That's from the newest save too, and
+// not from what this tab last showed.
+pub fn change_wheels(move: Move) -> Snapshot? {
   id = @box_id
-  if @saved.change(it => changes.make(edit it, id, move)) is some(before) {
-    @own_changes.remember(before)
-  }
+  @saved.change(it => changes.make(edit it, id, move))
 }
 
-// Another tab may deal the next box at any moment.
-task forget_old_boxes {
-  restart on @box_id
-
-  @own_changes.move_on_to(@box_id)
-}
+pub fn restore(before: Snapshot) { play(before.id, :restore(before)) }
 
 pub fn visit(next: Level) {
   @level = next
@@ -54,11 +44,6 @@ pub fn deal_another() {
 }
 
 pub fn open_shortlist(lane: Lane) { play(@box_id, :open_shortlist(lane)) }
-
-pub fn undo() {
-  before = @own_changes.take_last(@current.snapshot()) else return
-  play(before.id, :restore(before))
-}
 
 pub fn try_lock() { play(@box_id, :try_lock) }
 
