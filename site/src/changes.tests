@@ -7,7 +7,7 @@ import ./puzzle { Run }
 import ./train { Peg }
 
 fn Changes.play(edit self, edit saved: Progress, id: BoxId, move: Move) {
-  if make(edit saved, id, move) is some(before) { @remember(before) }
+  if make_move(edit saved, id, move) is some(before) { @remember(before) }
 }
 
 fn Changes.undo(edit self, edit saved: Progress, level: Level) {

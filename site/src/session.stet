@@ -28,7 +28,7 @@ fn play(id: BoxId, move: Move) { @saved.change(it => it.play(id, move)) }
 // not from what this tab last showed.
 pub fn change_wheels(move: Move) -> Snapshot? {
   id = @box_id
-  @saved.change(it => changes.make(edit it, id, move))
+  @saved.change(it => changes.make_move(edit it, id, move))
 }
 
 pub fn restore(before: Snapshot) { play(before.id, :restore(before)) }
