@@ -1,6 +1,6 @@
 // The line of advice above the case. It coaches the first level step by step, and introduces the
 // others.
-import ./deduction { Band, clues, possible, settling_turn }
+import ./deduction { clues, fits, possible, settling_turn }
 import ./dial { amount_text }
 import ./evidence { Evidence }
 import ./game { Game }
@@ -34,13 +34,13 @@ pub proof fn alike_games_get_the_same_advice(a: Game, b: Game, setting: Setting)
   prove identical(Evidence.of(a), Evidence.of(b))
   prove clues(a, setting, :middle) == clues(b, setting, :middle)
   prove clues(a, setting, :road) == clues(b, setting, :road)
-  prove if step_at(a, setting) returns ours {
-    if step_at(b, setting) returns theirs { ours == theirs }
+  prove if work_at_levers(a, setting) returns ours {
+    if work_at_levers(b, setting) returns theirs { ours == theirs }
   }
 
-  prove if a.box.level == :club_run and a.built.is_complete(:club_run) {
-    if last_step(a) returns ours {
-      if last_step(b) returns theirs { ours == theirs }
+  prove if a.box.level == :club_run {
+    if doubt_about_train(a) returns ours {
+      if doubt_about_train(b) returns theirs { ours == theirs }
     }
   }
 
@@ -60,8 +60,8 @@ type Step =
   | fit_rear
   | measure_others
   | measure_last(Lane)
-  | fit_other(Lane, Setting)
   | heed_lock(Setting)
+  | fit_other(Lane, Setting)
   | recheck(Run)
   | tell_apart(Run)
   | try_lock
@@ -101,6 +101,7 @@ spec fn Step.is_true_of(self, played: Game) -> Bool {
   }
 }
 
+// The coach's order, with the numbers that README.md gives it.
 fn next_step(played: Game, setting: Setting) -> Step {
   require played.box.level == :club_run
   claim (result == :try_lock) == is_certain(played)
@@ -112,55 +113,88 @@ fn next_step(played: Game, setting: Setting) -> Step {
   }
 
   proof rival.no_rival_means_a_match(played)
-  if played.box.level.lanes().first_where(lane => not played.built.has_pair(lane)) is some(lane) {
-    return step_at(played, setting) else :fit_other(lane, first_run_of(played, lane).setting)
-  }
 
-  last = last_step(played)
-  if last == :try_lock { last } else { step_at(played, setting) else last }
+  // 1. There's no doubt about the train.
+  doubt = doubt_about_train(played) else return :try_lock
+
+  // 2. There are no runs at all.
+  if played.runs.is_empty() { return :begin }
+
+  // 3. The levers' own setting needs a run or wheels.
+  if work_at_levers(played, setting) is some(step) { return step }
+
+  // 4. A lane has no runs.
+  if lanes_to_measure(played) is some(step) { return step }
+
+  // 5. The lock has held.
+  if played.fault is some(fault) { return :heed_lock(fault.setting) }
+
+  // 6. A lane is still to fit. 7. A run disagrees. 8. Other wheels fit too.
+  match doubt {
+    :unfinished(lane) => :fit_other(lane, first_run_of(played, lane).setting)
+    :disagreement(run) => :recheck(run)
+    :rival(run) => :tell_apart(run)
+  }
 }
 
-// The steps that come first. There's none once every lane has been measured, the train fits any
-// runs here, and the lock has no complaint.
-fn step_at(played: Game, setting: Setting) -> Step? {
+// Why the train isn't certain to be right. A rival comes with a run that tells it apart.
+type Doubt = unfinished(Lane) | disagreement(Run) | rival(Run)
+
+fn doubt_about_train(played: Game) -> Doubt? {
+  proved require played.box.level == :club_run
+  claim (result is none) == is_certain(played)
+  claim match result {
+    some(:unfinished(lane)) => played.box.level.has_lane(lane) and not played.built.has_pair(lane)
+    some(:disagreement(run)) => Step.recheck(run).is_true_of(played)
+    some(:rival(run)) => Step.tell_apart(run).is_true_of(played)
+    none => true
+  }
+
+  if played.box.level.lanes().first_where(lane => not played.built.has_pair(lane)) is some(lane) {
+    return :unfinished(lane)
+  }
+
+  seen = Evidence.of(played)
+  proof rival.the_evidence_is_enough(played)
+  if seen.first_disagreement() is some(run) { return :disagreement(run) }
+  :rival(telling_run(seen, try find_rival(seen)))
+}
+
+// There's none once the train fits a close reading here. Nor is there at a setting with no runs,
+// once every lane has one.
+fn work_at_levers(played: Game, setting: Setting) -> Step? {
+  claim if result is some(step) { step != :try_lock and step.is_true_of(played) }
+
+  if not has_runs_at(played, setting) {
+    return if unmeasured_lanes(played).is_empty() { none } else { :measure_here }
+  }
+
+  middle = possible(clues(played, setting, :middle))
+  if middle.size > 1 { return :settle(:middle) }
+  road = possible(clues(played, setting, :road))
+  if road.size > 1 { return :settle(:road) }
+  if middle.any(band => band.width() > 0.1) { return :measure_closely }
+  if not fits(played.built.ratio(played.box.level, setting, :middle), middle) { return :fit_front }
+  if not fits(played.built.ratio(played.box.level, setting, :road), road) { return :fit_rear }
+  none
+}
+
+fn lanes_to_measure(played: Game) -> Step? {
   claim match result {
     some(step) => step != :try_lock and step.is_true_of(played)
     none => every lane: Lane { not has_no_runs(played, lane) }
   }
 
-  if played.runs.is_empty() { return :begin }
   unmeasured = unmeasured_lanes(played)
-  complaint = played.fault.map(fault => Step.heed_lock(fault.setting))
-  if not has_runs_at(played, setting) {
-    return if unmeasured.is_empty() { complaint } else { :measure_here }
-  }
-
-  if Dial.all.first_where(which => bands(played, setting, which).size > 1) is some(unclear) {
-    return :settle(unclear)
-  }
-
-  if bands(played, setting, :middle).any(band => band.width() > 0.1) { return :measure_closely }
-  if not fits(played, setting, :middle) { return :fit_front }
-  if not fits(played, setting, :road) { return :fit_rear }
   prove if unmeasured[..] is [one, other, ..] {
     one != other and has_no_runs(played, one) and has_no_runs(played, other)
   }
 
   match unmeasured[..] {
-    [] => complaint
+    [] => none
     [last] => :measure_last(last)
     else => :measure_others
   }
-}
-
-fn last_step(played: Game) -> Step {
-  proved require played.box.level == :club_run and played.built.is_complete(played.box.level)
-  claim (result == :try_lock) == is_certain(played) and result.is_true_of(played)
-
-  seen = Evidence.of(played)
-  proof rival.the_evidence_is_enough(played)
-  if seen.first_disagreement() is some(run) { return :recheck(run) }
-  if find_rival(seen) is some(other) { :tell_apart(telling_run(seen, other)) } else { :try_lock }
 }
 
 fn Step.words(self, played: Game, setting: Setting) -> Text {
@@ -212,13 +246,4 @@ fn unmeasured_lanes(played: Game) -> List<Lane> {
   claim result.all_distinct(lane => lane)
 
   played.box.level.lanes().filter(lane => not played.runs.any(run => run.setting.engages(lane)))
-}
-
-fn bands(played: Game, setting: Setting, which: Dial) -> List<Band> {
-  possible(clues(played, setting, which))
-}
-
-fn fits(played: Game, setting: Setting, which: Dial) -> Bool {
-  played.built.ratio(played.box.level, setting, which) is some(ratio)
-    and bands(played, setting, which).any(band => band.holds(ratio))
 }

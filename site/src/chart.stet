@@ -20,31 +20,45 @@ pub view Chart() {
   </section>
 }
 
+// What the readings say about one dial, at the levers' setting.
+helper dial_chart(which: Dial) {
+  pub live readings = deduction.clues(session.current, controls.levers, which)
+  pub live bands = deduction.possible(@readings)
+
+  // The band, once the readings have left just one.
+  pub live only_band: Band? = if not @readings.is_empty() and @bands[..] is [band] {
+    band
+  } else {
+    none
+  }
+}
+
 view Strip(which: Dial) {
-  live readings = deduction.clues(session.current, controls.levers, which)
-  live bands = deduction.possible(@readings)
+  live charted = dial_chart(which)
   live own = session.current.built.ratio(session.box.level, controls.levers, which)
-  live fits = @own is some(ratio) and @bands.any(band => band.holds(ratio))
+  live fits = deduction.fits(@own, @charted.bands)
 
   <div
     class="strip"
     class.fits={@fits}
-    class.untested={@readings.is_empty()}
+    class.untested={@charted.readings.is_empty()}
     data-dial={which.name}
   >
-    <p class="line"><b>{which.title}</b> <span class="range">{summary(@readings, @bands)}</span></p>
-    <NumberLine readings={@readings} bands={@bands} own={@own}/>
+    <p class="line">
+      <b>{which.title}</b> <span class="range">{summary(@charted.readings, @charted.bands)}</span>
+    </p>
+    <NumberLine readings={@charted.readings} bands={@charted.bands} own={@own}/>
     <p class="line">
       <span class="own">
         if @own is some(ratio) {
           "Yours is {decimal_text(ratio.to_float(), 4)}"
-          if not @readings.is_empty() {
+          if not @charted.readings.is_empty() {
             if @fits { ", which fits" } else { ", which doesn't fit" }
           }
         }
       </span>
     </p>
-    if which == :road and not @readings.is_empty() and @bands[..] is [band] {
+    if which == :road and @charted.only_band is some(band) {
       <Remainder band={band}/>
     }
   </div>
@@ -58,14 +72,9 @@ fn summary(readings: [Clue], bands: [Band]) -> Text {
 
 // What the chart says about one lane, for a screen that can't show the chart beside the tray.
 pub view LaneTarget(lane: Lane) {
-  live readings = deduction.clues(
-    session.current,
-    controls.levers,
-    if lane is :front(_) { :middle } else { :road },
-  )
-  live bands = deduction.possible(@readings)
+  live charted = dial_chart(if lane is :front(_) { :middle } else { :road })
 
-  if not @readings.is_empty() and @bands[..] is [band] {
+  if @charted.only_band is some(band) {
     if lane is :front(_) {
       <p class="remainder">
         "Lane {Lane.front(controls.levers.front).label()} is " <b>{band.to_text()}</b>

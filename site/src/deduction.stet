@@ -160,6 +160,11 @@ pub fn possible(readings: [Clue]) -> List<Band> {
   bands
 }
 
+// Whether the player's own ratio is in one of the bands. It isn't if the drive doesn't reach the dial.
+pub fn fits(own: Fraction?, bands: [Band]) -> Bool {
+  own is some(ratio) and bands.any(band => band.holds(ratio))
+}
+
 // The chart never rules out the builder's own ratio, whatever runs have been made.
 pub proof fn the_truth_is_on_the_chart(played: Game, setting: Setting, which: Dial) {
   require played.box.level.allows(setting)
