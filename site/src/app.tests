@@ -1,26 +1,23 @@
 // The page as a whole. Each of its parts has its tests in a file of its own name.
 import json
-import test_tabs { css, open_tab }
+import test_tabs { BrowserTab, css, open_tab, wait }
 import ./deal { deal }
 import ./helpers { puzzle_of, train_of }
 import ./player {
-  advises, awards, bench, build, case_reads, crank, give_up, lock_says, measure, ranges, stars,
+  advises, awards, bench, build, case_reads, crank, give_up, lock_says, ranges, set_levers, stars,
 }
 
 with test_tabs
 
 test "the first box is solved as README.md's example shows" {
   tab = open_tab("/")
-  measure(tab, "1A", [1])
-  expect case_reads(tab) == "1/12 turn, 57, 6"
-  crank(tab, 2)
-  expect case_reads(tab) == "2 turns, 40, 13"
+  expect run_by_buttons(tab, "1/12") == "1/12 turn, 57, 6"
+  expect run_by_buttons(tab, "2") == "2 turns, 40, 13"
   expect ranges(tab) == ["−0.6709 to −0.6625", "1.1041 to 1.1125"]
 
-  measure(tab, "2B", [1])
-  expect case_reads(tab) == "1/12 turn, 54, 4"
-  crank(tab, 2)
-  expect case_reads(tab) == "2 turns, 30, 34"
+  set_levers(tab, "2B")
+  expect run_by_buttons(tab, "1/12") == "1/12 turn, 54, 4"
+  expect run_by_buttons(tab, "2") == "2 turns, 30, 34"
   expect ranges(tab) == ["−1.2542 to −1.2458", "0.7791 to 0.7875"]
 
   build(tab, "16:24 15:12 30:18 20:32")
@@ -28,6 +25,13 @@ test "the first box is solved as README.md's example shows" {
   expect lock_says(tab) == "Every lane is fitted. A wrong try costs a star."
   tab.click("Try the lock")
   expect stars(tab) == 3 and awards(tab)[1] == "4 runs, against a par of 4"
+}
+
+fn run_by_buttons(tab: BrowserTab, amount: Str) -> Text {
+  tab.click(amount)
+  tab.click("Turn the crank")
+  wait(2s)
+  case_reads(tab)
 }
 
 test "a sealed case shows nothing of its wheels but the readings" {
