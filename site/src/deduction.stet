@@ -160,7 +160,8 @@ pub fn possible(readings: [Clue]) -> List<Band> {
   bands
 }
 
-// Whether the player's own ratio is in one of the bands. It isn't if the drive doesn't reach the dial.
+// Whether the player's own ratio is in one of the bands. It isn't if the drive doesn't reach the
+// dial.
 pub fn fits(own: Fraction?, bands: [Band]) -> Bool {
   own is some(ratio) and bands.any(band => band.holds(ratio))
 }
